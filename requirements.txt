@@ -1,0 +1,1 @@
+# files: legacy/atoll_supply.py
