@@ -14,3 +14,14 @@ pub data Food { name: Text, kcal_per_kg: KcalPerKg, cooking_water: MlPerKg, cook
 pub data Needs { kcal: DailyUse, drinking_ml: DailyUse }
 
 pub fn Needs.is_nothing(self) -> Bool { @kcal == 0 and @drinking_ml == 0 }
+
+pub type Item = water | fuel | food(Food)
+
+// Days are counted from the day of the stock count, which is day 0.
+pub type Day = Int
+
+// Goods that are interchangeable. They can be used up to and including their use-by day.
+pub data Batch { item: Item, use_by: Day? }
+
+// Goods that an islet can use from the morning of the day `arrives`.
+pub data Goods { batch: Batch, amount: Amount, arrives: Day = 0 }
