@@ -1,0 +1,38 @@
+// Works out one day's eating, and the water and fuel that it takes.
+import ./lots { Lot }
+import ./supplies { Amount, DailyUse, Day, MlPerKg }
+
+// Grams times kcal per kg gives thousandths of a kcal, so energy is counted in those.
+type Energy = Int where 0 <= it <= 10_000_000_000_000
+
+pub data Meal { missing: Energy, water: Amount, fuel: Amount }
+
+// Rounds up, so that small portions are never cooked for free.
+fn ml_to_cook(grams: Energy, rate: MlPerKg) -> Amount { (grams * rate).ceil_div(1000) }
+
+// Returns as many of the grams as the available water or fuel can cook.
+fn cookable(grams: Energy, rate: MlPerKg, available: Amount) -> Amount {
+  if ml_to_cook(grams, rate) <= available { grams } else { available * 1000 / rate }
+}
+
+// Eats from the lots in order until the need is met. What can't be cooked with the given water and
+// fuel is passed over for the next lot. The caller has to draw the meal's water and fuel.
+pub fn eat(edit stock: [Lot], day: Day, kcal: DailyUse, water: Amount, fuel: Amount) -> Meal {
+  var meal = Meal { missing: kcal * 1000, water: 0, fuel: 0 }
+  for edit lot in stock {
+    :food(food) = lot.goods.batch.item else continue
+    wanted = min(meal.missing.ceil_div(food.kcal_per_kg), lot.usable(day))
+    grams = min(
+      cookable(wanted, food.cooking_water, water - meal.water),
+      cookable(wanted, food.cooking_fuel, fuel - meal.fuel),
+    )
+
+    // The last gram may give a little more energy than is needed.
+    meal.missing = max(meal.missing - grams * food.kcal_per_kg, 0)
+    meal.water += ml_to_cook(grams, food.cooking_water)
+    meal.fuel += ml_to_cook(grams, food.cooking_fuel)
+    lot.use(grams, day)
+  }
+
+  meal
+}
