@@ -12,7 +12,7 @@ pub type Lot {
 
 pub fn Lot.new(take goods: Goods) -> Lot { Lot { left: goods.amount, goods } }
 
-pub fn Lot.is_expired(self, day: Day) -> Bool { @goods.batch.use_by is some(last) and last < day }
+fn Lot.is_expired(self, day: Day) -> Bool { @goods.batch.use_by is some(last) and last < day }
 
 // Returns how much of the lot can be used on this day.
 pub fn Lot.usable(self, day: Day) -> Amount {
@@ -31,7 +31,7 @@ pub fn Lot.use(edit self, amount: Amount, day: Day) {
   @left -= amount
 }
 
-pub fn Lot.spoil_if_expired(edit self, day: Day) {
+fn Lot.spoil_if_expired(edit self, day: Day) {
   if @is_expired(day) {
     @spoiled += @left
     @left = 0
@@ -62,4 +62,8 @@ pub fn draw(edit lots: [Lot], item: Item, wanted: Amount, day: Day) -> Amount {
   }
 
   wanted - missing
+}
+
+pub fn spoil_expired(edit lots: [Lot], day: Day) {
+  for edit lot in lots { lot.spoil_if_expired(day) }
 }

@@ -1,0 +1,80 @@
+// Follows one islet's supplies from day to day.
+import ./cooking
+import ./lots { Lot }
+import ./supplies { Amount, Day, Goods, Needs }
+
+pub table Lack   | text: Str {
+  drinking_water | "drinking water"
+  food           | "food"
+  cooking_water  | "cooking water"
+  cooking_fuel   | "cooking fuel"
+}
+
+// The first day that isn't fully supplied. Days count from 0, so it's also the days of supply.
+pub data Shortage { day: Day, lack: Lack }
+
+pub type Larder {
+  pub readonly needs: Needs,
+  pub readonly stock: List<Lot>,
+  pub readonly day: Size = 0,  // It's the morning of this day.
+  pub readonly drinking_water: Amount = 0,
+  pub readonly cooking_water: Amount = 0,
+  pub readonly first_shortage: Shortage? = none,
+}
+
+pub fn Larder.new(needs: Needs, stock: [Goods]) -> Larder {
+  var sorted = lots.in_expiry_order(stock)
+  lots.spoil_expired(edit sorted, 0)
+  Larder { needs, stock: sorted }
+}
+
+// Says why people are still hungry, given the stock that's left after they've eaten all they could.
+fn cause_of_hunger(stock: [Lot], day: Day, missing: Int) -> Lack {
+  var uncooked = 0, lacks_water = false
+  water = lots.usable(stock, :water, day)
+  for lot in stock {
+    :food(food) = lot.goods.batch.item else continue
+    if lot.usable(day) == 0 { continue }
+    if uncooked == 0 { lacks_water = food.cooking_water.ceil_div(1000) > water }
+    uncooked += lot.usable(day) * food.kcal_per_kg
+  }
+
+  if uncooked < missing { :food } else if lacks_water { :cooking_water } else { :cooking_fuel }
+}
+
+// People drink, and then cook with the water that remains. On a short day they use what there is.
+fn Larder.live_a_day(edit self) {
+  drunk = lots.draw(edit @stock, :water, @needs.drinking_ml, @day)
+  water = lots.usable(@stock, :water, @day)
+  fuel = lots.usable(@stock, :fuel, @day)
+  meal = cooking.eat(edit @stock, @day, @needs.kcal, water, fuel)
+  @drinking_water += drunk
+  @cooking_water += lots.draw(edit @stock, :water, meal.water, @day)
+  _ = lots.draw(edit @stock, :fuel, meal.fuel, @day)
+
+  if @first_shortage is none {
+    if drunk < @needs.drinking_ml {
+      @first_shortage = Shortage { day: @day, lack: :drinking_water }
+    } else if meal.missing > 0 {
+      @first_shortage = Shortage { day: @day, lack: cause_of_hunger(@stock, @day, meal.missing) }
+    }
+  }
+
+  @day += 1
+  lots.spoil_expired(edit @stock, @day)
+}
+
+// Returns the larder on the morning of the day `end`, whatever ran short before then.
+pub fn on_morning_of(end: Size, needs: Needs, stock: [Goods]) -> Larder {
+  var larder = Larder(needs, stock)
+  while larder.day < end { larder.live_a_day() }
+  larder
+}
+
+// Returns the first shortage that comes before the day `end`.
+pub fn shortage_before(end: Size, needs: Needs, stock: [Goods]) -> Shortage? {
+  if needs.is_nothing() { return none }
+  var larder = Larder(needs, stock)
+  while larder.day < end and larder.first_shortage is none { larder.live_a_day() }
+  larder.first_shortage
+}
