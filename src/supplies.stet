@@ -3,6 +3,9 @@
 // Grams of food, or millilitres of water or fuel. Whole numbers keep the accounts exact.
 pub type Amount = Int where it >= 0
 
+// A billion kilograms and litres. All of an atoll's stock together has to fit in this.
+pub const max_amount = 1_000_000_000_000
+
 // The upper bounds are far beyond any real food or islet. They keep a day's arithmetic in range.
 pub type KcalPerKg = Int where 1 <= it <= 10_000
 pub type MlPerKg = Int where 0 <= it <= 100_000
@@ -16,6 +19,14 @@ pub data Needs { kcal: DailyUse, drinking_ml: DailyUse }
 pub fn Needs.is_nothing(self) -> Bool { @kcal == 0 and @drinking_ml == 0 }
 
 pub type Item = water | fuel | food(Food)
+
+pub fn Item.label(self) -> Str {
+  match self {
+    :water => "water"
+    :fuel => "fuel"
+    :food(food) => food.name
+  }
+}
 
 // Days are counted from the day of the stock count, which is day 0.
 pub type Day = Int

@@ -1,0 +1,117 @@
+// Reads the coordinator's stock count from JSON, and refuses one that doesn't make sense.
+import json { Json }
+import time { Date }
+import ./legacy { HeadCount, People }
+import ./supplies { Batch, Food, Goods, Item, KcalPerKg, max_amount }
+
+pub data Atoll { date: Date, days_to_ship: Size, islets: List<Islet> }
+pub data Islet { name: Text, people: People, stock: List<Goods> }
+
+pub data Invalid { message: Text }
+
+// These types are the file's format. Amounts are in kilograms or litres, with three places, so a
+// Decimal's units are grams or millilitres.
+type Name = Text
+  where not it.is_blank() and not it.chars.any(c => c.is_unsafe_to_print()),
+    "must be printable, and not blank"
+
+type Quantity = Decimal(3) where 0 <= it <= 1_000_000_000
+type LitresPerKg = Decimal(3) where 0 <= it <= 100
+
+data Survey is Json {
+  date: Date,
+  next_ship: Date,
+  foods: List<FoodEntry>,
+  islets: List<IsletEntry>,
+}
+
+// The cooking needs have no default, since forgetting one would lengthen the estimate.
+data FoodEntry {
+  name: Name,
+  kcal_per_kg: KcalPerKg,
+  water_per_kg: LitresPerKg,
+  fuel_per_kg: LitresPerKg,
+}
+
+data IsletEntry {
+  name: Name,
+  adults: HeadCount,
+  children: HeadCount,
+  under_fives: HeadCount,
+  stock: List<StockEntry>,
+}
+
+data StockEntry { item: Name, amount: Quantity, use_by: Date? }
+
+// Turns the names and dates in the file into items and days.
+type Catalog { date: Date, items: Map<Text, Item> }
+
+fn Catalog.new(date: Date, foods: [FoodEntry]) -> Catalog {
+  var items = Map.of([Item.water, Item.fuel], item => ("{item.label()}", item))
+  for index, entry in foods {
+    if items.has(entry.name) {
+      fail Invalid { message: "foods[{index}]: there's already an item named {entry.name}" }
+    }
+
+    items[entry.name] = :food(Food {
+      name: entry.name,
+      kcal_per_kg: entry.kcal_per_kg,
+      cooking_water: entry.water_per_kg.units,
+      cooking_fuel: entry.fuel_per_kg.units,
+    })
+  }
+
+  Catalog { date, items }
+}
+
+fn Catalog.batch(self, place: Str, name: Str, use_by: Date?) -> Batch {
+  item = @items.get(name)
+    else fail Invalid { message: "{place}: {name} isn't water, fuel or one of the foods" }
+  if item is :food(_) and use_by is none {
+    fail Invalid { message: "{place}: {name} needs a use_by date" }
+  }
+
+  Batch { item, use_by: use_by.map(last => time.days_between(@date, last)) }
+}
+
+fn read_islets(entries: [IsletEntry], catalog: Catalog) -> List<Islet> {
+  if entries.is_empty() { fail Invalid { message: "islets: there are none" } }
+
+  var islets = List<Islet>(), names = Set<Text>(), total = 0
+  for index, entry in entries {
+    if not names.add(entry.name) {
+      fail Invalid { message: "islets[{index}]: there's already an islet named {entry.name}" }
+    }
+
+    var stock = List<Goods>()
+    for position, line in entry.stock {
+      place = "islets[{index}].stock[{position}]"
+      total += line.amount.units
+      if total > max_amount {
+        fail Invalid { message: "{place}: the atoll's stock is over a billion kg and litres" }
+      }
+
+      batch = catalog.batch(place, line.item, line.use_by)
+      stock.push(Goods { batch, amount: line.amount.units })
+    }
+
+    people = People {
+      adults: entry.adults,
+      children: entry.children,
+      under_fives: entry.under_fives,
+    }
+
+    islets.push(Islet { name: entry.name, people, stock })
+  }
+
+  islets
+}
+
+pub fn read(source: [u8]) -> Atoll {
+  // It's strict so that a misspelled use_by can't make something keep forever.
+  survey = json.decode_strict<Survey>(source) catch e { fail Invalid { message: "{e}" } }
+  days_to_ship = Size.of(time.days_between(survey.date, survey.next_ship))
+    else fail Invalid { message: "next_ship: it's before the date of the count" }
+  catalog = Catalog(survey.date, survey.foods)
+  Atoll { date: survey.date, days_to_ship, islets: read_islets(survey.islets, catalog) }
+}

@@ -1,0 +1,71 @@
+import ./fixtures { goods, rice }
+
+const sample = """
+  \{
+    "date": "2027-01-08", "next_ship": "2027-01-18",
+    "foods": [\{"name": "rice", "kcal_per_kg": 2000, "water_per_kg": 2, "fuel_per_kg": 0.1}],
+    "islets": [
+      \{"name": "Fale", "adults": 3, "children": 2, "under_fives": 1, "stock": [
+        \{"item": "water", "amount": 40.5},
+        \{"item": "rice", "amount": 7, "use_by": "2027-01-07"}
+      ]},
+      \{"name": "Motu", "adults": 0, "children": 0, "under_fives": 0, "stock": []}
+    ]
+  }
+  """
+
+// Returns why the sample is refused after one edit.
+fn refusal(before: Str, after: Str) -> Text {
+  _ = read(sample.replace(before, after)) catch e { return e.message }
+  "accepted"
+}
+
+test "amounts become grams and millilitres, and dates become days" {
+  atoll = read(sample)
+  expect atoll.days_to_ship == 10
+  expect atoll.islets[0] == Islet {
+    name: "Fale",
+    people: People { adults: 3, children: 2, under_fives: 1 },
+    stock: [goods(:water, 40_500), goods(:food(rice), 7000, use_by: -1)],
+  }
+}
+
+test "names have to be known, and unique" {
+  expect refusal(`"item": "rice"`, `"item": "Rice"`)
+    == "islets[0].stock[1]: Rice isn't water, fuel or one of the foods"
+  expect refusal("Motu", "Fale") == "islets[1]: there's already an islet named Fale"
+  expect refusal(`"name": "rice"`, `"name": "fuel"`)
+    == "foods[0]: there's already an item named fuel"
+  expect refusal("Motu", each(" ", `a\nb`)) == `"islets[1].name": must be printable, and not blank`
+}
+
+test "nothing that would shorten the estimate can be left out" {
+  expect refusal(`, "use_by": "2027-01-07"`, "") == "islets[0].stock[1]: rice needs a use_by date"
+  expect refusal("use_by", "useby").contains("useby")
+  expect refusal(`, "fuel_per_kg": 0.1`, "") == `"foods[0].fuel_per_kg": is needed`
+  expect refusal(`"children": 2,`, "") == `"islets[0].children": is needed`
+}
+
+test "numbers and dates have to be in range" {
+  expect refusal("40.5", each("-1", "0.0005", "1e30")).starts_with(`"islets[0].stock[0].amount"`)
+  expect refusal("40.5", "999999993") == "accepted"
+  expect refusal("40.5", "999999993.001")
+    == "islets[0].stock[1]: the atoll's stock is over a billion kg and litres"
+  expect refusal("2000", "0").starts_with(`"foods[0].kcal_per_kg"`)
+  expect refusal("2027-01-07", "2027-02-30").starts_with(`"islets[0].stock[1].use_by"`)
+  expect refusal("2027-01-18", "2027-01-08") == "accepted"
+  expect refusal("2027-01-18", "2027-01-07") == "next_ship: it's before the date of the count"
+}
+
+test "an atoll has at least one islet" {
+  expect read(
+    `{"date": "2027-01-08", "next_ship": "2027-01-18", "foods": [], "islets": []}`
+  ) fails Invalid { message: "islets: there are none" }
+}
+
+test "a damaged file is read or refused, without a panic" (position: u16, new_byte: u8?) {
+  var source = copy sample.bytes
+  index = Int(position) % source.size
+  if new_byte is some(byte) { source[index] = byte } else { source.truncate(index) }
+  _ = read(source) catch _ { return }
+}
