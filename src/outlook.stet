@@ -1,0 +1,44 @@
+// Makes both estimates for each islet.
+import time { Date }
+import ./larder { Shortage }
+import ./legacy { FoodStock, Legacy }
+import ./supplies { Goods, Needs }
+import ./survey { Atoll, Islet }
+
+pub data Outlook {
+  name: Text,
+  needs: Needs,
+  simple_days: Size?,   // It's none if nobody lives there.
+  shortage: Shortage?,  // It's none if there's none before the calendar ends.
+}
+
+const last_date = Date { year: 9999, month: 12, day: 31 }
+
+// The older estimate is given all that was counted on the islet, as it always was.
+fn simple_days(needs: Needs, stock: [Goods]) -> Size? {
+  water = stock.sum(goods => if goods.batch.item is :water { goods.amount } else { 0 })
+  foods = stock.filter_map(goods => {
+    :food(food) = goods.batch.item else return none
+    FoodStock { grams: goods.amount, kcal_per_kg: food.kcal_per_kg }
+  })
+
+  Legacy.days_of_supply(needs, water, foods)
+}
+
+fn of_islet(atoll: Atoll, islet: Islet) -> Outlook {
+  needs = Legacy.daily_needs(islet.people)
+  calendar_end = time.days_between(atoll.date, last_date) + 1
+  Outlook {
+    name: islet.name,
+    needs,
+    simple_days: simple_days(needs, islet.stock),
+    shortage: larder.shortage_before(calendar_end, needs, islet.stock),
+  }
+}
+
+// The islet that runs short first comes first.
+pub fn of_atoll(atoll: Atoll) -> List<Outlook> {
+  var outlooks = atoll.islets.map(islet => of_islet(atoll, islet))
+  outlooks.sort_by(outlook => outlook.shortage?.day else Int.max_value())
+  outlooks
+}
