@@ -34,5 +34,8 @@
         {"item": "tinned fish", "amount": 70, "use_by": "2029-01-31"}
       ]
     }
+  ],
+  "transfers": [
+    {"from": "Fale", "to": "Fenua Loa", "arrives": "2027-01-15", "item": "fuel", "amount": 25}
   ]
 }

@@ -14,7 +14,7 @@ pub data Outlook {
 
 const last_date = Date { year: 9999, month: 12, day: 31 }
 
-// The older estimate is given all that was counted on the islet, as it always was.
+// The older estimate is given all that was counted on the islet, and knows of no transfers.
 fn simple_days(needs: Needs, stock: [Goods]) -> Size? {
   water = stock.sum(goods => if goods.batch.item is :water { goods.amount } else { 0 })
   foods = stock.filter_map(goods => {
@@ -31,8 +31,8 @@ fn of_islet(atoll: Atoll, islet: Islet) -> Outlook {
   Outlook {
     name: islet.name,
     needs,
-    simple_days: simple_days(needs, islet.stock),
-    shortage: larder.shortage_before(calendar_end, needs, islet.stock),
+    simple_days: simple_days(needs, islet.counted),
+    shortage: larder.shortage_before(calendar_end, needs, islet.supplies),
   }
 }
 

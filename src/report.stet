@@ -42,7 +42,7 @@ pub fn write(atoll: Atoll, islets: [Outlook]) -> Text {
   ship = date_of(atoll, atoll.days_to_ship)
   """
     Stock counted on {atoll.date}. Next ship on {ship}, in {atoll.days_to_ship.with_noun("day")}.
-    Old days are stock divided by use. New days allow for spoilage and cooking.
+    Old days are stock divided by use. New days allow for spoilage, cooking and transfers.
 
     {comparison(atoll, islets)}
     """

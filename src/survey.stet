@@ -3,9 +3,16 @@ import json { Json }
 import time { Date }
 import ./legacy { HeadCount, People }
 import ./supplies { Batch, Food, Goods, Item, KcalPerKg, max_amount }
+import ./transfers { Transfer }
 
-pub data Atoll { date: Date, days_to_ship: Size, islets: List<Islet> }
-pub data Islet { name: Text, people: People, stock: List<Goods> }
+pub data Atoll { date: Date, days_to_ship: Size, islets: List<Islet>, plan: List<Transfer> }
+
+pub data Islet {
+  name: Text,
+  people: People,
+  counted: List<Goods>,   // What's on the islet on day 0.
+  supplies: List<Goods>,  // What it can count on, with the planned transfers.
+}
 
 pub data Invalid { message: Text }
 
@@ -23,6 +30,7 @@ data Survey is Json {
   next_ship: Date,
   foods: List<FoodEntry>,
   islets: List<IsletEntry>,
+  transfers: List<TransferEntry> = [],
 }
 
 // The cooking needs have no default, since forgetting one would lengthen the estimate.
@@ -42,6 +50,15 @@ data IsletEntry {
 }
 
 data StockEntry { item: Name, amount: Quantity, use_by: Date? }
+
+data TransferEntry {
+  from: Name,
+  to: Name,
+  arrives: Date,
+  item: Name,
+  amount: Quantity,
+  use_by: Date?,
+}
 
 // Turns the names and dates in the file into items and days.
 type Catalog { date: Date, items: Map<Text, Item> }
@@ -74,16 +91,50 @@ fn Catalog.batch(self, place: Str, name: Str, use_by: Date?) -> Batch {
   Batch { item, use_by: use_by.map(last => time.days_between(@date, last)) }
 }
 
-fn read_islets(entries: [IsletEntry], catalog: Catalog) -> List<Islet> {
+fn islet_names(entries: [IsletEntry]) -> Set<Text> {
   if entries.is_empty() { fail Invalid { message: "islets: there are none" } }
 
-  var islets = List<Islet>(), names = Set<Text>(), total = 0
+  var names = Set<Text>()
   for index, entry in entries {
     if not names.add(entry.name) {
       fail Invalid { message: "islets[{index}]: there's already an islet named {entry.name}" }
     }
+  }
 
-    var stock = List<Goods>()
+  names
+}
+
+fn read_plan(survey: Survey, catalog: Catalog, islets: Set<Text>) -> List<Transfer> {
+  var plan = List<Transfer>()
+  for index, entry in survey.transfers {
+    place = "transfers[{index}]"
+    for name in [entry.from, entry.to] {
+      if not islets.has(name) {
+        fail Invalid { message: "{place}: there's no islet named {name}" }
+      }
+    }
+
+    if entry.from == entry.to {
+      fail Invalid { message: "{place}: it goes from an islet to itself" }
+    }
+
+    arrives = time.days_between(survey.date, entry.arrives)
+    if arrives < 0 {
+      fail Invalid { message: "{place}: it arrives before the date of the count" }
+    }
+
+    batch = catalog.batch(place, entry.item, entry.use_by)
+    goods = Goods { batch, amount: entry.amount.units, arrives }
+    plan.push(Transfer { from: entry.from, to: entry.to, goods })
+  }
+
+  plan
+}
+
+fn read_islets(entries: [IsletEntry], catalog: Catalog, plan: [Transfer]) -> List<Islet> {
+  var islets = List<Islet>(), total = 0
+  for index, entry in entries {
+    var counted = List<Goods>()
     for position, line in entry.stock {
       place = "islets[{index}].stock[{position}]"
       total += line.amount.units
@@ -92,7 +143,12 @@ fn read_islets(entries: [IsletEntry], catalog: Catalog) -> List<Islet> {
       }
 
       batch = catalog.batch(place, line.item, line.use_by)
-      stock.push(Goods { batch, amount: line.amount.units })
+      counted.push(Goods { batch, amount: line.amount.units })
+    }
+
+    available = transfers.supplies_of(entry.name, counted, plan) catch e {
+      problem = "{entry.name} has too little of that item with that use_by date"
+      fail Invalid { message: "transfers[{e.index}]: {problem}" }
     }
 
     people = People {
@@ -101,7 +157,7 @@ fn read_islets(entries: [IsletEntry], catalog: Catalog) -> List<Islet> {
       under_fives: entry.under_fives,
     }
 
-    islets.push(Islet { name: entry.name, people, stock })
+    islets.push(Islet { name: entry.name, people, counted, supplies: available })
   }
 
   islets
@@ -113,5 +169,7 @@ pub fn read(source: [u8]) -> Atoll {
   days_to_ship = Size.of(time.days_between(survey.date, survey.next_ship))
     else fail Invalid { message: "next_ship: it's before the date of the count" }
   catalog = Catalog(survey.date, survey.foods)
-  Atoll { date: survey.date, days_to_ship, islets: read_islets(survey.islets, catalog) }
+  plan = read_plan(survey, catalog, islet_names(survey.islets))
+  islets = read_islets(survey.islets, catalog, plan)
+  Atoll { date: survey.date, days_to_ship, islets, plan }
 }

@@ -10,6 +10,9 @@ const sample = """
         \{"item": "rice", "amount": 7, "use_by": "2027-01-07"}
       ]},
       \{"name": "Motu", "adults": 0, "children": 0, "under_fives": 0, "stock": []}
+    ],
+    "transfers": [
+      \{"from": "Fale", "to": "Motu", "arrives": "2027-01-10", "item": "water", "amount": 0.5}
     ]
   }
   """
@@ -26,14 +29,19 @@ test "amounts become grams and millilitres, and dates become days" {
   expect atoll.islets[0] == Islet {
     name: "Fale",
     people: People { adults: 3, children: 2, under_fives: 1 },
-    stock: [goods(:water, 40_500), goods(:food(rice), 7000, use_by: -1)],
+    counted: [goods(:water, 40_500), goods(:food(rice), 7000, use_by: -1)],
+    supplies: [goods(:water, 40_000), goods(:food(rice), 7000, use_by: -1)],
   }
+
+  expect atoll.islets[1].supplies == [goods(:water, 500, arrives: 2)]
 }
 
 test "names have to be known, and unique" {
+  second_fale = `{"name": "Fale", "adults": 0, "children": 0, "under_fives": 0, "stock": []},`
   expect refusal(`"item": "rice"`, `"item": "Rice"`)
     == "islets[0].stock[1]: Rice isn't water, fuel or one of the foods"
-  expect refusal("Motu", "Fale") == "islets[1]: there's already an islet named Fale"
+  expect refusal(`"islets": [`, `"islets": [` + second_fale)
+    == "islets[1]: there's already an islet named Fale"
   expect refusal(`"name": "rice"`, `"name": "fuel"`)
     == "foods[0]: there's already an item named fuel"
   expect refusal("Motu", each(" ", `a\nb`)) == `"islets[1].name": must be printable, and not blank`
@@ -55,6 +63,16 @@ test "numbers and dates have to be in range" {
   expect refusal("2027-01-07", "2027-02-30").starts_with(`"islets[0].stock[1].use_by"`)
   expect refusal("2027-01-18", "2027-01-08") == "accepted"
   expect refusal("2027-01-18", "2027-01-07") == "next_ship: it's before the date of the count"
+}
+
+test "a transfer has to be possible" {
+  expect refusal(`"to": "Motu"`, `"to": "Moto"`) == "transfers[0]: there's no islet named Moto"
+  expect refusal(`"from": "Fale"`, `"from": "X"`) == "transfers[0]: there's no islet named X"
+  expect refusal(`"to": "Motu"`, `"to": "Fale"`) == "transfers[0]: it goes from an islet to itself"
+  expect refusal("2027-01-10", "2027-01-07")
+    == "transfers[0]: it arrives before the date of the count"
+  expect refusal(": 0.5", ": 40.501")
+    == "transfers[0]: Fale has too little of that item with that use_by date"
 }
 
 test "an atoll has at least one islet" {
