@@ -6,6 +6,7 @@
     {"name": "breadfruit", "kcal_per_kg": 1000, "water_per_kg": 0.5, "fuel_per_kg": 0.05},
     {"name": "tinned fish", "kcal_per_kg": 2000, "water_per_kg": 0, "fuel_per_kg": 0}
   ],
+  "request_food": "rice",
   "islets": [
     {
       "name": "Fale", "adults": 60, "children": 25, "under_fives": 10,

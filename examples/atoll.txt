@@ -5,3 +5,7 @@ Islet      Old days  New days  First shortage              Lasts until the ship?
 Motu Iti         34        17  2027-01-25, food            NO, 13 days early
 Fenua Loa        34        24  2027-02-01, drinking water  NO, 6 days early
 Fale             43        43  2027-02-20, drinking water  yes
+
+Islet      Needed from  Quantity to request
+Motu Iti   2027-01-25   142 kg of rice
+Fenua Loa  2027-02-01   729 L of water, 12 L of fuel

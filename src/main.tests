@@ -13,6 +13,7 @@ fn one_islet(adults: Int, days: Int, date: Str = "2027-01-08", ship: Str = "2027
   """
     \{"date": "{date}", "next_ship": "{ship}",
      "foods": [\{"name": "biscuits", "kcal_per_kg": 2300, "water_per_kg": 0, "fuel_per_kg": 0}],
+     "request_food": "biscuits",
      "islets": [\{"name": "Fale", "adults": {adults}, "children": 0, "under_fives": 0, "stock": [
        \{"item": "water", "amount": {3 * days}},
        \{"item": "biscuits", "amount": {days}, "use_by": "9999-12-31"}]}]}
@@ -42,6 +43,12 @@ test "the estimate stops where the calendar does" {
     == "Fale 1 1 9999-12-31, drinking water yes"
   expect first_row(one_islet(1, 2, "9999-12-30", "9999-12-31"))
     == "Fale 2 - after the year 9999 yes"
+}
+
+test "a request that's too large to count is refused" {
+  expect report_on(one_islet(1_000_000, 1, ship: "2028-01-08")) fails survey.Invalid {
+    message: "Fale would have to request over a billion kg or litres",
+  }
 }
 
 test "each failure has its exit code" with scenarios {

@@ -2,14 +2,16 @@
 import time { Date }
 import ./larder { Shortage }
 import ./legacy { FoodStock, Legacy }
+import ./request { Request }
 import ./supplies { Goods, Needs }
-import ./survey { Atoll, Islet }
+import ./survey { Atoll, Invalid, Islet }
 
 pub data Outlook {
   name: Text,
   needs: Needs,
   simple_days: Size?,   // It's none if nobody lives there.
   shortage: Shortage?,  // It's none if there's none before the calendar ends.
+  request: Request?,    // It's none if the islet lasts until the ship.
 }
 
 const last_date = Date { year: 9999, month: 12, day: 31 }
@@ -28,11 +30,18 @@ fn simple_days(needs: Needs, stock: [Goods]) -> Size? {
 fn of_islet(atoll: Atoll, islet: Islet) -> Outlook {
   needs = Legacy.daily_needs(islet.people)
   calendar_end = time.days_between(atoll.date, last_date) + 1
+  asked = request.to_last_until(
+    atoll.days_to_ship, needs, islet.supplies, atoll.request_food,
+  ) catch _ {
+    fail Invalid { message: "{islet.name} would have to request over a billion kg or litres" }
+  }
+
   Outlook {
     name: islet.name,
     needs,
     simple_days: simple_days(needs, islet.counted),
     shortage: larder.shortage_before(calendar_end, needs, islet.supplies),
+    request: asked,
   }
 }
 

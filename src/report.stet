@@ -2,11 +2,22 @@
 import time { Date }
 import unicode
 import ./outlook { Outlook }
-import ./supplies { Day }
+import ./supplies { Amount, Day, Item }
 import ./survey { Atoll }
+
+type Thousandths = Decimal(3)
 
 fn date_of(atoll: Atoll, day: Day) -> Date {
   atoll.date.plus_days(day) else panic("no day is followed past the end of the calendar")
+}
+
+// Writes grams as kilograms, or millilitres as litres, with nothing rounded off.
+fn number(amount: Amount) -> Text {
+  Thousandths.units(amount).text().with_commas().without_trailing_zeros()
+}
+
+fn unit(item: Item) -> Str {
+  if item is :food(_) { "kg" } else { "L" }
 }
 
 fn verdict(atoll: Atoll, islet: Outlook) -> Text {
@@ -38,6 +49,19 @@ fn comparison(atoll: Atoll, islets: [Outlook]) -> Text {
   unicode.format_table(rows, [:left, :right, :right])
 }
 
+fn requests(atoll: Atoll, islets: [Outlook]) -> Text {
+  var rows: List<List<Text>> = [["Islet", "Needed from", "Quantity to request"]]
+  for islet in islets {
+    request = islet.request else continue
+    parts = request.goods()
+      .filter(goods => goods.amount > 0)
+      .map(goods => "{number(goods.amount)} {unit(goods.batch.item)} of {goods.batch.item.label()}")
+    rows.push([islet.name, "{date_of(atoll, request.day)}", parts.join(", ")])
+  }
+
+  if rows.size == 1 { "Nothing needs to be requested.\n" } else { unicode.format_table(rows, []) }
+}
+
 pub fn write(atoll: Atoll, islets: [Outlook]) -> Text {
   ship = date_of(atoll, atoll.days_to_ship)
   """
@@ -45,5 +69,6 @@ pub fn write(atoll: Atoll, islets: [Outlook]) -> Text {
     Old days are stock divided by use. New days allow for spoilage, cooking and transfers.
 
     {comparison(atoll, islets)}
+    {requests(atoll, islets)}
     """
 }

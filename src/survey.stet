@@ -5,7 +5,13 @@ import ./legacy { HeadCount, People }
 import ./supplies { Batch, Food, Goods, Item, KcalPerKg, max_amount }
 import ./transfers { Transfer }
 
-pub data Atoll { date: Date, days_to_ship: Size, islets: List<Islet>, plan: List<Transfer> }
+pub data Atoll {
+  date: Date,
+  days_to_ship: Size,
+  request_food: Food,
+  islets: List<Islet>,
+  plan: List<Transfer>,
+}
 
 pub data Islet {
   name: Text,
@@ -29,6 +35,7 @@ data Survey is Json {
   date: Date,
   next_ship: Date,
   foods: List<FoodEntry>,
+  request_food: Name,
   islets: List<IsletEntry>,
   transfers: List<TransferEntry> = [],
 }
@@ -169,7 +176,9 @@ pub fn read(source: [u8]) -> Atoll {
   days_to_ship = Size.of(time.days_between(survey.date, survey.next_ship))
     else fail Invalid { message: "next_ship: it's before the date of the count" }
   catalog = Catalog(survey.date, survey.foods)
+  some(:food(request_food)) = catalog.items.get(survey.request_food)
+    else fail Invalid { message: "request_food: {survey.request_food} isn't one of the foods" }
   plan = read_plan(survey, catalog, islet_names(survey.islets))
   islets = read_islets(survey.islets, catalog, plan)
-  Atoll { date: survey.date, days_to_ship, islets, plan }
+  Atoll { date: survey.date, days_to_ship, request_food, islets, plan }
 }

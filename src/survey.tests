@@ -4,6 +4,7 @@ const sample = """
   \{
     "date": "2027-01-08", "next_ship": "2027-01-18",
     "foods": [\{"name": "rice", "kcal_per_kg": 2000, "water_per_kg": 2, "fuel_per_kg": 0.1}],
+    "request_food": "rice",
     "islets": [
       \{"name": "Fale", "adults": 3, "children": 2, "under_fives": 1, "stock": [
         \{"item": "water", "amount": 40.5},
@@ -42,6 +43,8 @@ test "names have to be known, and unique" {
     == "islets[0].stock[1]: Rice isn't water, fuel or one of the foods"
   expect refusal(`"islets": [`, `"islets": [` + second_fale)
     == "islets[1]: there's already an islet named Fale"
+  expect refusal(`"request_food": "rice"`, `"request_food": "water"`)
+    == "request_food: water isn't one of the foods"
   expect refusal(`"name": "rice"`, `"name": "fuel"`)
     == "foods[0]: there's already an item named fuel"
   expect refusal("Motu", each(" ", `a\nb`)) == `"islets[1].name": must be printable, and not blank`
@@ -76,9 +79,9 @@ test "a transfer has to be possible" {
 }
 
 test "an atoll has at least one islet" {
-  expect read(
-    `{"date": "2027-01-08", "next_ship": "2027-01-18", "foods": [], "islets": []}`
-  ) fails Invalid { message: "islets: there are none" }
+  expect read(sample.cut_text(`"islets"`).0 + `"islets": []}`) fails Invalid {
+    message: "islets: there are none",
+  }
 }
 
 test "a damaged file is read or refused, without a panic" (position: u16, new_byte: u8?) {

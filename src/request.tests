@@ -1,0 +1,43 @@
+import ./fixtures { biscuits, goods, one_person, rice }
+
+const plenty = 1_000_000
+
+// Returns the day, and then the water, fuel and rice, to ask for when the ship is ten days off.
+fn asked(stock: [Goods]) -> (Day, Amount, Amount, Amount)? {
+  request = try to_last_until(10, one_person, stock, rice)
+  (request.day, request.water, request.fuel, request.grams)
+}
+
+test "an islet that lasts asks for nothing, even if it has rice that it can't cook" {
+  stock = [
+    goods(:water, 30_000),
+    goods(:food(rice), 5000, use_by: 20),
+    goods(:food(biscuits), 10_000),
+  ]
+  expect asked(stock) is none
+}
+
+test "requested food comes with the water and fuel to cook it" {
+  expect asked([]) == (0, 50_000, 1000, 10_000)
+}
+
+test "food that will spoil has to be replaced" {
+  stock = [goods(:water, plenty), goods(:fuel, plenty), goods(:food(biscuits), plenty, use_by: 5)]
+  expect asked(stock) == (6, 0, 0, 4000)
+}
+
+test "if only fuel is short, only fuel is asked for, in whole litres" {
+  expect asked([goods(:water, plenty), goods(:fuel, 300), goods(:food(rice), plenty)])
+    == (3, 0, 1000, 0)
+}
+
+test "a late transfer leaves just the gap to fill" {
+  stock = [goods(:water, 6000), goods(:water, plenty, arrives: 5), goods(:food(biscuits), plenty)]
+  expect asked(stock) == (2, 9000, 0, 0)
+}
+
+test "a request of over a billion litres is refused" {
+  city = Needs { kcal: 1, drinking_ml: 10_000_000_000 }
+  expect to_last_until(100, city, [], biscuits)?.water == max_amount
+  expect to_last_until(101, city, [], biscuits) fails TooLarge {}
+}
