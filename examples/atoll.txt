@@ -9,3 +9,27 @@ Fale             43        43  2027-02-20, drinking water  yes
 Islet      Needed from  Quantity to request
 Motu Iti   2027-01-25   142 kg of rice
 Fenua Loa  2027-02-01   729 L of water, 12 L of fuel
+
+Motu Iti needs 42,000 kcal and 51.9 L to drink each day. Until the ship, with no request:
+Item             Opening  Sent  Received    Used  Spoiled  Left over
+water (L)          2,600     0         0   1,962        0        638
+fuel (L)              40     0         0  25.504        0     14.496
+breadfruit (kg)      900     0         0     210      690          0
+rice (kg)            150     0         0     150        0          0
+Of the water used, 1,557 L is for drinking and 405 L for cooking.
+
+Fenua Loa needs 70,000 kcal and 86.5 L to drink each day. Until the ship, with no request:
+Item              Opening  Sent  Received     Used  Spoiled  Left over
+water (L)           3,000     0         0    3,000        0          0
+fuel (L)               20     0        25       45        0          0
+rice (kg)             700     0         0  449.885        0    250.115
+tinned fish (kg)       70     0         0       70        0          0
+Of the water used, 2,100.23 L is for drinking and 899.77 L for cooking.
+
+Fale needs 195,000 kcal and 243 L to drink each day. Until the ship, with no request:
+Item              Opening  Sent  Received       Used  Spoiled  Left over
+water (L)          15,000     0         0  10,540.02        0   4,459.98
+fuel (L)              260    25         0     162.51        0      72.49
+rice (kg)           2,200     0         0   1,625.01        0     574.99
+tinned fish (kg)      300     0         0          0        0        300
+Of the water used, 7,290 L is for drinking and 3,250.02 L for cooking.

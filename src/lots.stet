@@ -12,6 +12,8 @@ pub type Lot {
 
 pub fn Lot.new(take goods: Goods) -> Lot { Lot { left: goods.amount, goods } }
 
+pub fn Lot.is_of(self, item: Item) -> Bool { @goods.batch.item == item }
+
 fn Lot.is_expired(self, day: Day) -> Bool { @goods.batch.use_by is some(last) and last < day }
 
 // Returns how much of the lot can be used on this day.
@@ -48,14 +50,14 @@ pub fn in_expiry_order(stock: [Goods]) -> List<Lot> {
 
 // Returns how much of an item can be used on this day.
 pub fn usable(lots: [Lot], item: Item, day: Day) -> Amount {
-  lots.sum(lot => if lot.goods.batch.item == item { lot.usable(day) } else { 0 })
+  lots.sum(lot => if lot.is_of(item) { lot.usable(day) } else { 0 })
 }
 
 // Uses up to `wanted` of an item, from the first lots that have any, and returns how much it got.
 pub fn draw(edit lots: [Lot], item: Item, wanted: Amount, day: Day) -> Amount {
   var missing = wanted
   for edit lot in lots {
-    if lot.goods.batch.item != item { continue }
+    if not lot.is_of(item) { continue }
     amount = min(missing, lot.usable(day))
     lot.use(amount, day)
     missing -= amount

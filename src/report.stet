@@ -62,13 +62,28 @@ fn requests(atoll: Atoll, islets: [Outlook]) -> Text {
   if rows.size == 1 { "Nothing needs to be requested.\n" } else { unicode.format_table(rows, []) }
 }
 
-pub fn write(atoll: Atoll, islets: [Outlook]) -> Text {
-  ship = date_of(atoll, atoll.days_to_ship)
-  """
-    Stock counted on {atoll.date}. Next ship on {ship}, in {atoll.days_to_ship.with_noun("day")}.
-    Old days are stock divided by use. New days allow for spoilage, cooking and transfers.
+fn stock_accounts(islet: Outlook) -> Text {
+  var rows: List<List<Text>> = [
+    ["Item", "Opening", "Sent", "Received", "Used", "Spoiled", "Left over"],
+  ]
+  for row in islet.accounts {
+    amounts = [row.opening, row.sent, row.received, row.used, row.spoiled, row.left]
+    rows.push(["{row.item.label()} ({unit(row.item)})"] + amounts.map(number))
+  }
 
-    {comparison(atoll, islets)}
-    {requests(atoll, islets)}
-    """
+  needs = "{islet.needs.kcal.with_commas()} kcal and {number(islet.needs.drinking_ml)} L to drink"
+  drinking = number(islet.drinking_water)
+  cooking = number(islet.cooking_water)
+  "{islet.name} needs {needs} each day. Until the ship, with no request:\n"
+    + unicode.format_table(rows, [:left, :right, :right, :right, :right, :right, :right])
+    + "Of the water used, {drinking} L is for drinking and {cooking} L for cooking.\n"
+}
+
+pub fn write(atoll: Atoll, islets: [Outlook]) -> Text {
+  ship = "{date_of(atoll, atoll.days_to_ship)}, in {atoll.days_to_ship.with_noun("day")}"
+  heading = "Stock counted on {atoll.date}. Next ship on {ship}.\n"
+    + "Old days are stock divided by use. New days allow for spoilage, cooking and transfers.\n"
+  sections =
+    [heading, comparison(atoll, islets), requests(atoll, islets)] + islets.map(stock_accounts)
+  sections.join("\n")
 }

@@ -36,3 +36,7 @@ pub data Batch { item: Item, use_by: Day? }
 
 // Goods that an islet can use from the morning of the day `arrives`.
 pub data Goods { batch: Batch, amount: Amount, arrives: Day = 0 }
+
+pub fn Goods.amount_of(self, item: Item) -> Amount {
+  if @batch.item == item { @amount } else { 0 }
+}
