@@ -1,6 +1,6 @@
 // Follows one islet's supplies from day to day.
 import ./cooking
-import ./lots { Lot }
+import ./lots { Lot, energy_eaten, fuel_to_cook, used_of, used_only_in_date, water_to_cook }
 import ./supplies { Amount, Day, Goods, Needs }
 
 pub table Lack   | text: Str {
@@ -21,6 +21,11 @@ pub type Larder {
   pub readonly cooking_water: Amount = 0,
   pub readonly first_shortage: Shortage? = none,
 }
+  // The same water is never counted for both drinking and cooking.
+  claim used_of(@stock, :water) == @drinking_water + @cooking_water
+  // Whatever was eaten had the water and fuel to cook it.
+  claim @cooking_water * 1000 >= water_to_cook(@stock)
+  claim used_of(@stock, :fuel) * 1000 >= fuel_to_cook(@stock)
 
 pub fn Larder.new(needs: Needs, stock: [Goods]) -> Larder {
   var sorted = lots.in_expiry_order(stock)
@@ -44,6 +49,21 @@ fn cause_of_hunger(stock: [Lot], day: Day, missing: Int) -> Lack {
 
 // People drink, and then cook with the water that remains. On a short day they use what there is.
 fn Larder.live_a_day(edit self) {
+  claim @day == old @day + 1 and @needs == old @needs
+
+  // Expired food, and goods that haven't arrived, are never used.
+  claim used_only_in_date(old @stock, @stock, old @day)
+
+  // The day is the first shortage exactly when people first have too little to drink or eat.
+  claim if old @first_shortage is none {
+    (@first_shortage is none)
+        == (@drinking_water - old @drinking_water >= @needs.drinking_ml
+          and energy_eaten(@stock) - energy_eaten(old @stock) >= @needs.kcal * 1000)
+      and (@first_shortage?.day else old @day) == old @day
+  } else {
+    @first_shortage == old @first_shortage
+  }
+
   drunk = lots.draw(edit @stock, :water, @needs.drinking_ml, @day)
   water = lots.usable(@stock, :water, @day)
   fuel = lots.usable(@stock, :fuel, @day)

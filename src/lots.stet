@@ -40,9 +40,58 @@ fn Lot.spoil_if_expired(edit self, day: Day) {
   }
 }
 
+// These terms are for claims. The last three are in thousandths of a kcal or a millilitre.
+pub spec fn used_of(lots: [Lot], item: Item) -> Int {
+  lots.sum(lot => if lot.goods.batch.item == item { lot.used } else { 0 })
+}
+
+pub spec fn at_hand(lots: [Lot], item: Item, day: Day) -> Int {
+  lots.sum(lot => if lot.is_of(item) { lot.usable(day) } else { 0 })
+}
+
+pub spec fn energy_eaten(lots: [Lot]) -> Int {
+  lots.sum(lot => if lot.goods.batch.item is :food(food) { lot.used * food.kcal_per_kg } else { 0 })
+}
+
+pub spec fn water_to_cook(lots: [Lot]) -> Int {
+  lots.sum(lot => if lot.goods.batch.item is :food(food) {
+    lot.used * food.cooking_water
+  } else {
+    0
+  })
+}
+
+pub spec fn fuel_to_cook(lots: [Lot]) -> Int {
+  lots.sum(lot => if lot.goods.batch.item is :food(food) {
+    lot.used * food.cooking_fuel
+  } else {
+    0
+  })
+}
+
+pub spec fn same_food_eaten(before: [Lot], after: [Lot]) -> Bool {
+  energy_eaten(after) == energy_eaten(before)
+    and water_to_cook(after) == water_to_cook(before)
+    and fuel_to_cook(after) == fuel_to_cook(before)
+}
+
+// They're lots of the same goods, and any that was used had arrived by this day, and hadn't
+// expired.
+pub spec fn used_only_in_date(before: [Lot], after: [Lot], day: Day) -> Bool {
+  after.size == before.size and every i in 0..before.size {
+    after[i].goods == before[i].goods
+      and after[i].used >= before[i].used
+      and (after[i].used == before[i].used
+        or before[i].goods.arrives <= day <= (before[i].goods.batch.use_by else day))
+  }
+}
+
 // Returns a lot for each of the goods, with the first to expire first and those that keep last.
 // Ties stay in the order given.
 pub fn in_expiry_order(stock: [Goods]) -> List<Lot> {
+  claim is_permutation(result.map(lot => lot.goods), stock)
+  claim every lot in result { lot.used == 0 }
+
   var lots = stock.map(goods => Lot(goods))
   lots.sort_by(lot => lot.goods.batch.use_by else Int.max_value())
   lots
@@ -50,13 +99,29 @@ pub fn in_expiry_order(stock: [Goods]) -> List<Lot> {
 
 // Returns how much of an item can be used on this day.
 pub fn usable(lots: [Lot], item: Item, day: Day) -> Amount {
+  claim result == at_hand(lots, item, day)
+
   lots.sum(lot => if lot.is_of(item) { lot.usable(day) } else { 0 })
 }
 
 // Uses up to `wanted` of an item, from the first lots that have any, and returns how much it got.
 pub fn draw(edit lots: [Lot], item: Item, wanted: Amount, day: Day) -> Amount {
+  claim result == min(wanted, at_hand(old lots, item, day))
+  claim used_of(lots, item) == used_of(old lots, item) + result
+  claim every other: Item {
+    if other != item {
+      used_of(lots, other) == used_of(old lots, other)
+        and at_hand(lots, other, day) == at_hand(old lots, other, day)
+    }
+  }
+
+  claim if item is not :food(_) { same_food_eaten(old lots, lots) }
+  claim used_only_in_date(old lots, lots, day)
+
   var missing = wanted
-  for edit lot in lots {
+  for at, edit lot in lots {
+    invariant missing == max(wanted - at_hand((old lots)[..at], item, day), 0)
+
     if not lot.is_of(item) { continue }
     amount = min(missing, lot.usable(day))
     lot.use(amount, day)
@@ -67,5 +132,11 @@ pub fn draw(edit lots: [Lot], item: Item, wanted: Amount, day: Day) -> Amount {
 }
 
 pub fn spoil_expired(edit lots: [Lot], day: Day) {
+  claim every item: Item { used_of(lots, item) == used_of(old lots, item) }
+  claim same_food_eaten(old lots, lots)
+  claim lots.size == (old lots).size and every i in 0..lots.size {
+    lots[i].goods == (old lots)[i].goods and lots[i].used == (old lots)[i].used
+  }
+
   for edit lot in lots { lot.spoil_if_expired(day) }
 }
