@@ -6,10 +6,46 @@ pub data Transfer { from: Text, to: Text, goods: Goods }
 // The transfer at this index takes more than its sender has left.
 pub data Overdrawn { index: Int }
 
+spec fn total(stock: [Goods], batch: Batch) -> Int {
+  stock.sum(goods => if goods.batch == batch { goods.amount } else { 0 })
+}
+
+spec fn promised_by(islet: Str, plan: [Transfer], batch: Batch) -> Int {
+  plan.sum(transfer => if transfer.from == islet and transfer.goods.batch == batch {
+    transfer.goods.amount
+  } else {
+    0
+  })
+}
+
+// They're the same lines of the count, and none has grown.
+spec fn is_part_of(kept: [Goods], counted: [Goods]) -> Bool {
+  kept.size == counted.size and every i in 0..kept.size {
+    kept[i].batch == counted[i].batch
+      and kept[i].arrives == counted[i].arrives
+      and kept[i].amount <= counted[i].amount
+  }
+}
+
 // Takes the goods out of the stock, and returns false if there weren't enough.
 fn set_aside(edit stock: [Goods], promised: Goods) -> Bool {
+  claim result == (promised.amount <= total(old stock, promised.batch))
+  claim if result {
+    total(stock, promised.batch) == total(old stock, promised.batch) - promised.amount
+  }
+
+  claim every other: Batch {
+    if other != promised.batch { total(stock, other) == total(old stock, other) }
+  }
+
+  claim is_part_of(stock, old stock)
+
   var missing = promised.amount
-  for edit goods in stock {
+  for at, edit goods in stock {
+    invariant missing == max(promised.amount - total((old stock)[..at], promised.batch), 0)
+    invariant total(stock, promised.batch)
+      == total(old stock, promised.batch) - (promised.amount - missing)
+
     if goods.batch != promised.batch { continue }
     amount = min(missing, goods.amount)
     goods.amount -= amount
@@ -21,8 +57,33 @@ fn set_aside(edit stock: [Goods], promised: Goods) -> Bool {
 
 // Returns the islet's own stock, less all that it has promised, and then what it's to receive.
 pub fn supplies_of(islet: Str, counted: [Goods], plan: [Transfer]) -> List<Goods> {
+  // An islet gets nothing but its own goods and the transfers that are planned to it.
+  claim if succeeds {
+    result.size >= counted.size
+      and is_part_of(result[..counted.size], counted)
+      and result[counted.size..]
+        == plan.filter(transfer => transfer.to == islet).map(transfer => transfer.goods)
+  }
+
+  // The sender loses just what it has promised, so nothing is counted on two islets.
+  claim if succeeds {
+    every batch: Batch {
+      total(result[..counted.size], batch)
+        == total(counted, batch) - promised_by(islet, plan, batch)
+    }
+  }
+
+  claim if fails {
+    any batch: Batch { promised_by(islet, plan, batch) > total(counted, batch) }
+  }
+
   var kept = copy counted
   for index, transfer in plan {
+    invariant is_part_of(kept, counted)
+    invariant every batch: Batch {
+      total(kept, batch) == total(counted, batch) - promised_by(islet, plan[..index], batch)
+    }
+
     if transfer.from == islet and not set_aside(edit kept, transfer.goods) {
       fail Overdrawn { index }
     }
