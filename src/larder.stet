@@ -26,8 +26,22 @@ pub type Larder {
   // Whatever was eaten had the water and fuel to cook it.
   claim @cooking_water * 1000 >= water_to_cook(@stock)
   claim used_of(@stock, :fuel) * 1000 >= fuel_to_cook(@stock)
+  // Everyone had enough on all the days before the first shortage.
+  claim 0 <= (@first_shortage?.day else @day) <= @day
+  claim (@first_shortage?.day else @day) * @needs.drinking_ml <= @drinking_water
+  claim (@first_shortage?.day else @day) * @needs.kcal * 1000 <= energy_eaten(@stock)
+  // What had expired before the count is never used.
+  claim every lot in @stock {
+    if lot.goods.batch.use_by is some(last) and last < 0 { lot.used == 0 }
+  }
+
+spec fn Larder.holds(self, stock: [Goods]) -> Bool {
+  is_permutation(@stock.map(lot => lot.goods), stock)
+}
 
 pub fn Larder.new(needs: Needs, stock: [Goods]) -> Larder {
+  claim result.holds(stock)
+
   var sorted = lots.in_expiry_order(stock)
   lots.spoil_expired(edit sorted, 0)
   Larder { needs, stock: sorted }
@@ -50,6 +64,8 @@ fn cause_of_hunger(stock: [Lot], day: Day, missing: Int) -> Lack {
 // People drink, and then cook with the water that remains. On a short day they use what there is.
 fn Larder.live_a_day(edit self) {
   claim @day == old @day + 1 and @needs == old @needs
+
+  claim @stock.map(lot => lot.goods) == (old @stock).map(lot => lot.goods)
 
   // Expired food, and goods that haven't arrived, are never used.
   claim used_only_in_date(old @stock, @stock, old @day)
@@ -86,15 +102,54 @@ fn Larder.live_a_day(edit self) {
 
 // Returns the larder on the morning of the day `end`, whatever ran short before then.
 pub fn on_morning_of(end: Size, needs: Needs, stock: [Goods]) -> Larder {
+  // No lot is lost or made up.
+  claim result.day == end and result.holds(stock)
+
   var larder = Larder(needs, stock)
-  while larder.day < end { larder.live_a_day() }
+  while larder.day < end {
+    invariant larder.day <= end and larder.holds(stock)
+
+    larder.live_a_day()
+  }
+
   larder
+}
+
+// In thousandths of a kcal.
+spec fn unexpired_energy(goods: Goods) -> Int {
+  if goods.batch.item is :food(food) and (goods.batch.use_by else 0) >= 0 {
+    goods.amount * food.kcal_per_kg
+  } else {
+    0
+  }
+}
+
+proof fn uses_no_more_than_it_holds(larder: Larder, stock: [Goods]) {
+  require larder.holds(stock)
+  claim used_of(larder.stock, :water) <= stock.sum(goods => goods.amount_of(:water))
+  claim energy_eaten(larder.stock) <= stock.sum(goods => unexpired_energy(goods))
+
+  held = larder.stock.map(lot => lot.goods)
+  prove used_of(larder.stock, :water) <= larder.stock.sum(lot => lot.goods.amount_of(:water))
+  prove energy_eaten(larder.stock) <= larder.stock.sum(lot => unexpired_energy(lot.goods))
+  permutation_sum(held, stock, goods => goods.amount_of(:water))
+  permutation_sum(held, stock, goods => unexpired_energy(goods))
 }
 
 // Returns the first shortage that comes before the day `end`.
 pub fn shortage_before(end: Size, needs: Needs, stock: [Goods]) -> Shortage? {
+  // Nobody is promised more days than there's water for, or food that hasn't already expired.
+  claim (result?.day else end) * needs.drinking_ml <= stock.sum(goods => goods.amount_of(:water))
+  claim (result?.day else end) * needs.kcal * 1000 <= stock.sum(goods => unexpired_energy(goods))
+
   if needs.is_nothing() { return none }
   var larder = Larder(needs, stock)
-  while larder.day < end and larder.first_shortage is none { larder.live_a_day() }
+  while larder.day < end and larder.first_shortage is none {
+    invariant larder.day <= end and larder.needs == needs and larder.holds(stock)
+
+    larder.live_a_day()
+  }
+
+  proof uses_no_more_than_it_holds(larder, stock)
   larder.first_shortage
 }
