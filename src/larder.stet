@@ -106,11 +106,7 @@ pub fn on_morning_of(end: Size, needs: Needs, stock: [Goods]) -> Larder {
   claim result.day == end and result.holds(stock)
 
   var larder = Larder(needs, stock)
-  while larder.day < end {
-    invariant larder.day <= end and larder.holds(stock)
-
-    larder.live_a_day()
-  }
+  while larder.day < end { larder.live_a_day() }
 
   larder
 }

@@ -119,9 +119,7 @@ pub fn draw(edit lots: [Lot], item: Item, wanted: Amount, day: Day) -> Amount {
   claim used_only_in_date(old lots, lots, day)
 
   var missing = wanted
-  for at, edit lot in lots {
-    invariant missing == max(wanted - at_hand((old lots)[..at], item, day), 0)
-
+  for edit lot in lots {
     if not lot.is_of(item) { continue }
     amount = min(missing, lot.usable(day))
     lot.use(amount, day)

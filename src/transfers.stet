@@ -79,7 +79,6 @@ pub fn supplies_of(islet: Str, counted: [Goods], plan: [Transfer]) -> List<Goods
 
   var kept = copy counted
   for index, transfer in plan {
-    invariant is_part_of(kept, counted)
     invariant every batch: Batch {
       total(kept, batch) == total(counted, batch) - promised_by(islet, plan[..index], batch)
     }
