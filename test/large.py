@@ -1,0 +1,66 @@
+#!/usr/bin/env python3
+"""Runs the built program, $PROGRAM, on a very large atoll and on the largest numbers it accepts."""
+
+import json
+import os
+import subprocess
+import time
+from datetime import date, timedelta
+
+START = date(2027, 1, 8)
+
+
+def day(number):
+    return str(START + timedelta(number))
+
+
+def food(name, kcal, water=0, fuel=0):
+    return {"name": name, "kcal_per_kg": kcal, "water_per_kg": water, "fuel_per_kg": fuel}
+
+
+def islet(name, stock, adults, children=0, under_fives=0):
+    return {"name": name, "adults": adults, "children": children, "under_fives": under_fives, "stock": stock}
+
+
+def run(title, ship, foods, islets, transfers=()):
+    """Returns the report's lines, with single spaces."""
+    count = {"date": day(0), "next_ship": ship, "foods": foods, "request_food": foods[0]["name"],
+             "islets": islets, "transfers": list(transfers)}
+    with open("count.json", "w") as file:
+        json.dump(count, file)
+
+    began = time.monotonic()
+    report = subprocess.check_output([os.environ["PROGRAM"], "count.json"], text=True)
+    print(f"{title}: {time.monotonic() - began:.1f} s")
+    return [" ".join(line.split()) for line in report.splitlines()]
+
+
+def many_islets():
+    # There's food for 600 days, but the last of it expires after 300.
+    foods = [food(f"food{n}", 2300, water=1, fuel=0.1) for n in range(20)]
+    stock = [{"item": "water", "amount": 500_000}, {"item": "fuel", "amount": 9000}]
+    stock += [{"item": f"food{n % 20}", "amount": 200, "use_by": day(n)} for n in range(300)]
+    islets = [islet(f"islet{n}", stock, 100) for n in range(200)]
+    transfers = [{"from": f"islet{n % 200}", "to": f"islet{(n + 1) % 200}", "arrives": day(5),
+                  "item": "water", "amount": 1} for n in range(2000)]
+    lines = run("200 islets with 300 lots each", day(600), foods, islets, transfers)
+    assert lines[4] == f"islet0 600 300 {day(300)}, food NO, 300 days early", lines[4]
+
+
+def longest_wait():
+    stock = [{"item": "water", "amount": 500_000_000},
+             {"item": "oil", "amount": 500_000_000, "use_by": "9999-12-31"}]
+    lines = run("a ship in the year 9999", "9999-12-31", [food("oil", 10_000)], [islet("Fale", stock, 1)])
+    assert lines[4] == "Fale 166,666,666 - after the year 9999 yes", lines[4]
+
+
+def most_people():
+    crowd = islet("Fale", [], 1_000_000, 1_000_000, 1_000_000)
+    lines = run("the most people", day(1), [food("taro", 1000, water=100, fuel=100)], [crowd])
+    request = "536,300,000 L of water, 530,000,000 L of fuel, 5,300,000 kg of taro"
+    assert lines[7] == f"Fale {day(0)} {request}", lines[7]
+
+
+many_islets()
+longest_wait()
+most_people()
