@@ -17,3 +17,22 @@
 5. A day only counts if everyone has enough to drink and eat, with the water and fuel to cook it.
 6. The food that expires first is eaten first, as far as it can be cooked.
 7. If we get what we're told to request, we last until the ship.
+
+## Other rules
+- Supplies have to cover the day of the count and each day after it, but not the day of the ship.
+  The new estimate runs on past the ship and ignores its cargo. It stops at the end of 9999.
+- If several things are short on one day, drinking water is named first. Cooking water or fuel is
+  only named if there's enough food to fill the day, were it cooked.
+- Lots with the same use-by date are used in the file's order, with an islet's own before transfers.
+- Portions are rounded up to a gram, and the water and fuel for each to a millilitre.
+- The old estimate gets all that was counted on the islet, expired or not, and no transfers.
+- An islet can only send what was counted on it. Enter a relay as one transfer, from end to end.
+- The accounts assume that people go on using what there is after a shortage. A transfer that's
+  still on its way when the ship comes is in the receiver's account, as left over or spoiled.
+- Requested food is taken to keep until the ship. A request lets the islet cook in expiry order, so
+  a smaller one might do with another menu.
+- An islet where nobody lives has no estimate, but can hold and send stock.
+- Names have to match exactly. A mistake in the file, even an unknown field, stops the whole report.
+- To keep the arithmetic exact, the file may have up to a million people in each age group on an
+  islet, 10,000 kcal and 100 L of water or fuel for a kilogram of food, and a billion kilograms and
+  litres of stock in all. A request for over a billion of anything is refused.
