@@ -51,14 +51,14 @@ litres, with up to three decimal places.
   The cooking water and the fuel used are enough for all the food that was eaten.
 - Nothing is used after its use-by day, or before it arrives.
 - A day becomes the first shortage exactly when people first get too little to drink or eat. No new
-  estimate is longer than the islet's water or unexpired food could cover.
+  estimate is longer than the islet's water could cover, or its food that was in date at the count.
 - An islet's supplies are its own goods, less what it has promised, and the transfers planned to it.
-- An islet gets a request exactly when it wouldn't last until the ship, unless the request is
-  refused as too large.
+- An islet gets a request exactly when its new estimate falls short of the ship, unless the request
+  is refused as too large.
 
 That a request is enough is **checked on every run**, by making the estimate again with it.
 
-The rest is **only tested**: that food is eaten in expiry order and no estimate is too short (both
-against a slow model), the cause named for a shortage, that a request isn't too large, reading the
-file, passing each islet's figures to the proved code, adding lots up into accounts, the printed
-report and the Python module.
+The rest is **only tested**: that food is eaten in expiry order and the estimate is exactly the
+right day (both against a slow model), the cause named for a shortage, that a request isn't
+excessive, reading the file, passing each islet's figures to the proved code, adding lots up into
+accounts, the printed report and the Python module.
