@@ -1,9 +1,9 @@
 // Works out one day's eating, and the water and fuel that it takes.
 import ./lots { Lot, energy_eaten, fuel_to_cook, used_of, used_only_in_date, water_to_cook }
-import ./supplies { Amount, DailyUse, Day, Item, MlPerKg }
+import ./supplies { Amount, Day, Item, MlPerKg }
 
 // Grams times kcal per kg gives thousandths of a kcal, so energy is counted in those.
-type Energy = Int where 0 <= it <= 10_000_000_000_000
+pub type Energy = Int where 0 <= it <= 10_000_000_000_000
 
 pub data Meal { missing: Energy, water: Amount, fuel: Amount }
 
@@ -17,8 +17,8 @@ fn cookable(grams: Energy, rate: MlPerKg, available: Amount) -> Amount {
 
 // Eats from the lots in order until the need is met. What can't be cooked with the given water and
 // fuel is passed over for the next lot. The caller has to draw the meal's water and fuel.
-pub fn eat(edit stock: [Lot], day: Day, kcal: DailyUse, water: Amount, fuel: Amount) -> Meal {
-  claim result.missing == max(kcal * 1000 - (energy_eaten(stock) - energy_eaten(old stock)), 0)
+pub fn eat(edit stock: [Lot], day: Day, need: Energy, water: Amount, fuel: Amount) -> Meal {
+  claim result.missing == max(need - (energy_eaten(stock) - energy_eaten(old stock)), 0)
   claim water_to_cook(stock) - water_to_cook(old stock) <= result.water * 1000
     and result.water <= water
   claim fuel_to_cook(stock) - fuel_to_cook(old stock) <= result.fuel * 1000 and result.fuel <= fuel
@@ -30,7 +30,7 @@ pub fn eat(edit stock: [Lot], day: Day, kcal: DailyUse, water: Amount, fuel: Amo
     }
   }
 
-  var meal = Meal { missing: kcal * 1000, water: 0, fuel: 0 }
+  var meal = Meal { missing: need, water: 0, fuel: 0 }
   for edit lot in stock {
     :food(food) = lot.goods.batch.item else continue
     wanted = min(meal.missing.ceil_div(food.kcal_per_kg), lot.usable(day))

@@ -1,5 +1,5 @@
 // Follows one islet's supplies from day to day.
-import ./cooking
+import ./cooking { Energy }
 import ./lots { Lot, energy_eaten, fuel_to_cook, used_of, used_only_in_date, water_to_cook }
 import ./supplies { Amount, Day, Goods, Needs }
 
@@ -47,18 +47,32 @@ pub fn Larder.new(needs: Needs, stock: [Goods]) -> Larder {
   Larder { needs, stock: sorted }
 }
 
+fn could_cook(stock: [Lot], day: Day, need: Energy, water: Amount, fuel: Amount) -> Bool {
+  var trial = copy stock
+  cooking.eat(edit trial, day, need, water, fuel).missing == 0
+}
+
 // Says why people are still hungry, given the stock that's left after they've eaten all they could.
-fn cause_of_hunger(stock: [Lot], day: Day, missing: Int) -> Lack {
-  var uncooked = 0, lacks_water = false
+fn cause_of_hunger(stock: [Lot], day: Day, missing: Energy) -> Lack {
+  var uncooked = 0, first_lacks_water = false
   water = lots.usable(stock, :water, day)
+  fuel = lots.usable(stock, :fuel, day)
   for lot in stock {
     :food(food) = lot.goods.batch.item else continue
     if lot.usable(day) == 0 { continue }
-    if uncooked == 0 { lacks_water = food.cooking_water.ceil_div(1000) > water }
+    if uncooked == 0 {
+      first_lacks_water = food.cooking_water.ceil_div(1000) > water
+    }
+
     uncooked += lot.usable(day) * food.kcal_per_kg
   }
 
-  if uncooked < missing { :food } else if lacks_water { :cooking_water } else { :cooking_fuel }
+  if uncooked < missing { return :food }
+
+  water_helps = could_cook(stock, day, missing, Int.max_value(), fuel)
+  fuel_helps = could_cook(stock, day, missing, water, Int.max_value())
+  lacks_water = if water_helps == fuel_helps { first_lacks_water } else { water_helps }
+  if lacks_water { :cooking_water } else { :cooking_fuel }
 }
 
 // People drink, and then cook with the water that remains. On a short day they use what there is.
@@ -83,7 +97,7 @@ fn Larder.live_a_day(edit self) {
   drunk = lots.draw(edit @stock, :water, @needs.drinking_ml, @day)
   water = lots.usable(@stock, :water, @day)
   fuel = lots.usable(@stock, :fuel, @day)
-  meal = cooking.eat(edit @stock, @day, @needs.kcal, water, fuel)
+  meal = cooking.eat(edit @stock, @day, @needs.kcal * 1000, water, fuel)
   @drinking_water += drunk
   @cooking_water += lots.draw(edit @stock, :water, meal.water, @day)
   _ = lots.draw(edit @stock, :fuel, meal.fuel, @day)

@@ -40,6 +40,14 @@ test "if fuel wouldn't fill the day, it's food that's short" {
   expect shortage_of([goods(:water, plenty), goods(:food(rice), 1000)]) == (0, :cooking_fuel)
 }
 
+test "a scrap of food that can't be cooked doesn't hide what's really short" {
+  roasted = supplies.Item.food(supplies.Food { ..rice, cooking_water: 0 })
+  soaked = supplies.Item.food(supplies.Food { ..rice, cooking_fuel: 0 })
+  to_drink = goods(:water, 3000)
+  expect shortage_of([to_drink, goods(roasted, 1), goods(soaked, plenty)]) == (0, :cooking_water)
+  expect shortage_of([to_drink, goods(soaked, 1), goods(roasted, plenty)]) == (0, :cooking_fuel)
+}
+
 test "goods that arrive after a gap don't extend the estimate" {
   stock = [goods(:water, 6000), goods(:food(biscuits), plenty)]
   expect shortage_of(stock + [goods(:water, 6000, arrives: 2)]) == (4, :drinking_water)

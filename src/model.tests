@@ -1,6 +1,8 @@
 // Compares the estimate and the request with a slow model, which eats one gram at a time and shares
 // no code with them. The numbers are small, so that goods often run out, expire and tie.
-import ./larder
+import arrays
+import ./fixtures
+import ./larder { Lack, Shortage }
 import ./request
 import ./supplies { Batch, Food, Goods, Item, Needs }
 
@@ -60,16 +62,15 @@ fn pour(edit stock: [Goods], item: Item, ml: Int, day: Int) -> Bool {
   poured == ml
 }
 
-// Returns whether everyone had enough.
-fn live(edit stock: [Goods], needs: Needs, day: Int) -> Bool {
-  has_drunk = pour(edit stock, :water, needs.drinking_ml, day)
+// Eats a gram at a time, and returns the energy that's still missing, in thousandths of a kcal.
+fn eat(edit stock: [Goods], wanted: Int, day: Int) -> Int {
   var energy = 0
   for i in by_expiry(stock) {
     :food(food) = copy stock[i].batch.item else continue
     water = at_hand(stock, :water, day)
     fuel = at_hand(stock, :fuel, day)
     var grams = 0
-    while energy < needs.kcal * 1000
+    while energy < wanted
         and is_at_hand(stock[i], day)
         and (grams + 1) * food.cooking_water <= water * 1000
         and (grams + 1) * food.cooking_fuel <= fuel * 1000 {
@@ -82,17 +83,52 @@ fn live(edit stock: [Goods], needs: Needs, day: Int) -> Bool {
     _ = pour(edit stock, :fuel, (grams * food.cooking_fuel + 999) / 1000, day)
   }
 
-  has_drunk and energy >= needs.kcal * 1000
+  max(wanted - energy, 0)
 }
 
-// Returns the first day that's short, and how much of each of the goods is never used.
-fn model(end: Int, needs: Needs, take stock: List<Goods>) -> (Int?, List<Int>) {
-  var first_short: Int? = none
-  for day in 0..end {
-    if not live(edit stock, needs, day) and first_short is none { first_short = day }
+fn plenty_of(items: [Item], day: Int) -> List<Goods> {
+  items.map(item => fixtures.goods(item, 1_000_000_000, arrives: day))
+}
+
+// Finds out what hungry people lack, by giving them more water, more fuel or both.
+fn cause_of_hunger(stock: [Goods], missing: Int, day: Int) -> Lack {
+  gifts: [List<Item>; 3] = [[:water], [:fuel], [:water, :fuel]]
+  [water_helps, fuel_helps, both_help] = arrays.map(gifts, gift => {
+    var with_gift = stock + plenty_of(gift, day)
+    eat(edit with_gift, missing, day) == 0
+  })
+
+  if not both_help { return :food }
+  if water_helps and not fuel_helps { return :cooking_water }
+  if fuel_helps and not water_helps { return :cooking_fuel }
+  for i in by_expiry(stock) {
+    if stock[i].batch.item is :food(food) and is_at_hand(stock[i], day) {
+      has_water = food.cooking_water <= at_hand(stock, :water, day) * 1000
+      return if has_water { :cooking_fuel } else { :cooking_water }
+    }
   }
 
-  (first_short, by_expiry(stock).map(i => Int(stock[i].amount)))
+  panic("some food was left uncooked")
+}
+
+// Returns what people lacked, if they didn't all have enough.
+fn live(edit stock: [Goods], needs: Needs, day: Int) -> Lack? {
+  has_drunk = pour(edit stock, :water, needs.drinking_ml, day)
+  missing = eat(edit stock, needs.kcal * 1000, day)
+  if not has_drunk { return :drinking_water }
+  if missing > 0 { cause_of_hunger(stock, missing, day) } else { none }
+}
+
+// Returns the first shortage, and how much of each of the goods is never used.
+fn model(end: Int, needs: Needs, take stock: List<Goods>) -> (Shortage?, List<Int>) {
+  var first: Shortage? = none
+  for day in 0..end {
+    if live(edit stock, needs, day) is some(lack) and first is none {
+      first = Shortage { day, lack }
+    }
+  }
+
+  (first, by_expiry(stock).map(i => Int(stock[i].amount)))
 }
 
 // Some of each is always there, or most cases would be short on the first day.
@@ -103,7 +139,7 @@ fn stock_of(lines: [Line], water: u8, fuel: u8, rice: u8) -> List<Goods> {
   (basics + lines).map(line => line.goods())
 }
 
-test "the estimate and the use of each lot match the model" (
+test "the estimate, its cause and the use of each lot match the model" (
   lines: List<Line>,
   water: u8,
   fuel: u8,
@@ -113,8 +149,8 @@ test "the estimate and the use of each lot match the model" (
 ) {
   stock = stock_of(lines, water, fuel, rice)
   needs = Needs { kcal: kcal * 3, drinking_ml }
-  (first_short, unused) = model(14, needs, stock)
-  expect larder.shortage_before(14, needs, stock)?.day == first_short
+  (shortage, unused) = model(14, needs, stock)
+  expect larder.shortage_before(14, needs, stock) == shortage
   expect larder.on_morning_of(14, needs, stock).stock.map(lot => lot.spoiled + lot.left) == unused
 }
 
@@ -130,6 +166,41 @@ test "with the request, the model lasts until the ship" (
   stock = stock_of(lines, water, fuel, rice)
   needs = Needs { kcal: kcal * 20, drinking_ml: 9 }
   asked = request.to_last_until(ship, needs, stock, kind.food())
-  expect asked?.day == model(ship, needs, stock).0
+  expect asked?.day == model(ship, needs, stock).0?.day
   if asked is some(extra) { expect model(ship, needs, stock + extra.goods()).0 is none }
+}
+
+// Drawn stock is seldom short of water and fuel at once, so this tries every small kitchen.
+test "the cause matches the model when water and fuel both run low" {
+  water = each(0, 2, 9, 99)
+  fuel = each(0, 1, 4, 99)
+  needs = Needs { kcal: 14, drinking_ml: 0 }
+  foods = Kind.all.flat_map(kind => [1, 30].map(grams => fixtures.goods(:food(kind.food()), grams)))
+  for first in foods {
+    for second in foods {
+      stock = [fixtures.goods(:water, water), fixtures.goods(:fuel, fuel), first, second]
+      expect larder.shortage_before(1, needs, stock) == model(1, needs, stock).0
+    }
+  }
+}
+
+test "nothing else makes up for what's named as short" (
+  lines: List<Line>,
+  water: u8,
+  fuel: u8,
+  rice: u8,
+  kcal: Small,
+  drinking_ml: Small,
+) {
+  stock = stock_of(lines, water, fuel, rice)
+  needs = Needs { kcal: kcal * 20, drinking_ml }
+  shortage = larder.shortage_before(14, needs, stock) else return
+  (named, others): (List<Item>, List<Item>) = match shortage.lack {
+    :drinking_water => ([:water], [:fuel, :food(Kind.ready.food())])
+    :food => ([:food(Kind.ready.food())], [:water, :fuel])
+    :cooking_water | :cooking_fuel => ([:water, :fuel], [])
+  }
+
+  expect larder.shortage_before(14, needs, stock + plenty_of(others, shortage.day)) == shortage
+  expect larder.shortage_before(14, needs, stock + plenty_of(named, shortage.day)) != shortage
 }
