@@ -8,6 +8,8 @@
   from the first day, so that a planned transfer is always there to send.
 - **Should people stop cooking to save water for later days?** Here they don't. Each day's drinking
   comes first, and then food is cooked in expiry order. So another menu might last longer.
+- **Should a request be the very least that lasts?** Here it includes the water and fuel to cook what
+  expires first, even if the islet could get by on ready food and let the rest spoil.
 
 ## Rules that must always hold
 1. Opening stock always equals stock used, spoiled and left over.

@@ -3,7 +3,7 @@
 import arrays
 import ./fixtures
 import ./larder { Lack, Shortage }
-import ./request
+import ./request { Request }
 import ./supplies { Batch, Food, Goods, Item, Needs }
 
 table Kind | kcal_per_kg: supplies.KcalPerKg | water: supplies.MlPerKg | fuel: supplies.MlPerKg {
@@ -119,8 +119,8 @@ fn live(edit stock: [Goods], needs: Needs, day: Int) -> Lack? {
   if missing > 0 { cause_of_hunger(stock, missing, day) } else { none }
 }
 
-// Returns the first shortage, and how much of each of the goods is never used.
-fn model(end: Int, needs: Needs, take stock: List<Goods>) -> (Shortage?, List<Int>) {
+// Returns the first shortage, and what's never used of each of the goods.
+fn model(end: Int, needs: Needs, take stock: List<Goods>) -> (Shortage?, List<Goods>) {
   var first: Shortage? = none
   for day in 0..end {
     if live(edit stock, needs, day) is some(lack) and first is none {
@@ -128,7 +128,7 @@ fn model(end: Int, needs: Needs, take stock: List<Goods>) -> (Shortage?, List<In
     }
   }
 
-  (first, by_expiry(stock).map(i => Int(stock[i].amount)))
+  (first, stock)
 }
 
 // Some of each is always there, or most cases would be short on the first day.
@@ -151,7 +151,8 @@ test "the estimate, its cause and the use of each lot match the model" (
   needs = Needs { kcal: kcal * 3, drinking_ml }
   (shortage, unused) = model(14, needs, stock)
   expect larder.shortage_before(14, needs, stock) == shortage
-  expect larder.on_morning_of(14, needs, stock).stock.map(lot => lot.spoiled + lot.left) == unused
+  expect larder.on_morning_of(14, needs, stock).stock.map(lot => lot.spoiled + lot.left)
+    == by_expiry(unused).map(i => Int(unused[i].amount))
 }
 
 test "with the request, the model lasts until the ship" (
@@ -203,4 +204,58 @@ test "nothing else makes up for what's named as short" (
 
   expect larder.shortage_before(14, needs, stock + plenty_of(others, shortage.day)) == shortage
   expect larder.shortage_before(14, needs, stock + plenty_of(named, shortage.day)) != shortage
+}
+
+// Returns the request with a litre or a kilogram less, for each thing that it asks for.
+fn smaller_requests(asked: Request) -> List<Request> {
+  var smaller = List<Request>()
+  if asked.water > 0 { smaller.push(Request { ..asked, water: asked.water - 1000 }) }
+  if asked.fuel > 0 { smaller.push(Request { ..asked, fuel: asked.fuel - 1000 }) }
+  if asked.grams > 0 { smaller.push(Request { ..asked, grams: asked.grams - 1000 }) }
+  smaller
+}
+
+// Returns the food that's still uneaten after each day.
+fn menu(ship: Int, needs: Needs, take stock: List<Goods>) -> List<List<Goods>> {
+  List.filled_by(ship, day => {
+    _ = live(edit stock, needs, day)
+    stock.filter(goods => goods.batch.item is :food(_))
+  })
+}
+
+test "with any less than the request, people go short or can't cook in expiry order" (
+  lines: List<Line>,
+  water: u8,
+  fuel: u8,
+  rice: u8,
+  kcal: Small,
+  ship: Small,
+  kind: Kind,
+) {
+  stock = stock_of(lines, water, fuel, rice)
+  needs = Needs { kcal: kcal * each(3, 40), drinking_ml: 9 }
+  asked = request.to_last_until(ship, needs, stock, kind.food()) else return
+  for less in smaller_requests(asked) {
+    expect model(ship, needs, stock + less.goods()).0 is not none
+      or (less.grams == asked.grams
+        and menu(ship, needs, stock + less.goods()) != menu(ship, needs, stock + asked.goods()))
+  }
+}
+
+test "with one kind of food, any less than the request leaves people short" (
+  lines: List<Line>,
+  kcal: Small,
+  drinking_ml: u8,
+  ship: Small,
+  kind: Kind,
+) {
+  stock = lines.map(line => {
+    Line { ..line, what: if line.what is :food(_) { :food(kind) } else { line.what } }.goods()
+  })
+
+  needs = Needs { kcal: kcal * 40, drinking_ml }
+  asked = request.to_last_until(ship, needs, stock, kind.food()) else return
+  for less in smaller_requests(asked) {
+    expect model(ship, needs, stock + less.goods()).0 is not none
+  }
 }

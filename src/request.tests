@@ -31,6 +31,16 @@ test "if only fuel is short, only fuel is asked for, in whole litres" {
     == (3, 0, 1000, 0)
 }
 
+test "an islet that's short asks for enough to cook what expires first" {
+  stock = [
+    goods(:water, 29_000),
+    goods(:food(rice), 5000, use_by: 20),
+    goods(:food(biscuits), 10_000),
+  ]
+  expect asked(stock) == (9, 3000, 1000, 0)
+  expect lasts_until(10, one_person, stock + [goods(:water, 1000, arrives: 9)])
+}
+
 test "a late transfer leaves just the gap to fill" {
   stock = [goods(:water, 6000), goods(:water, plenty, arrives: 5), goods(:food(biscuits), plenty)]
   expect asked(stock) == (2, 9000, 0, 0)
