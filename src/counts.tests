@@ -1,0 +1,131 @@
+// Stock counts for tests to draw. There are few names and days, so that they often meet and tie.
+import time { Date }
+
+pub type Place = north | south | east
+pub type Few = Int where 0 <= it <= 9
+pub type Heads = Int where 0 <= it <= 2
+
+pub table Stocked | kcal_per_kg: Int | ml_of_water: Int | ml_of_fuel: Int {
+  water           | 0                | 0                | 0
+  fuel            | 0                | 0                | 0
+  rice            | 3600             | 2000             | 100
+  fish            | 2000             | 0                | 0
+  milk            | 4900             | 7500             | 0
+}
+
+pub fn Stocked.is_food(self) -> Bool { @kcal_per_kg > 0 }
+
+// A line of the count. Some of it may be promised to another islet.
+pub data Line {
+  place: Place,
+  item: Stocked,
+  units: u8,
+  date: Few,
+  is_dated: Bool,  // Food is dated even if this is false.
+  promise: Promise?,
+}
+
+pub data Promise { to: Place, units: u8, arrives: Few }
+
+// A unit isn't a round number of grams or millilitres, so that all three decimal places are used.
+const unit = 257
+
+pub fn Line.amount(self) -> Size { Int(@units) * unit }
+
+// A `date` of 0 or 1 has passed by the day of the count.
+pub fn Line.use_by(self) -> Int? {
+  if @item.is_food() or @is_dated { @date - 2 } else { none }
+}
+
+pub data Shipment { line: Line, to: Place, amount: Size, arrives: Int }
+
+pub fn Line.shipment(self) -> Shipment? {
+  promise = try @promise
+  if promise.to == @place { return none }
+  amount = Int(min(promise.units, @units)) * unit
+  Shipment { line: self, to: promise.to, amount, arrives: promise.arrives }
+}
+
+// Each islet has some water and food of its own, or most would be short on the first day.
+pub data Village {
+  adults: Heads,
+  children: Heads,
+  under_fives: Heads,
+  water: u8,
+  fuel: Few,
+  rice: u8,
+  fish: u8,
+}
+
+pub data Count { ship: Few, asks_for_fish: Bool, villages: [Village; 3], lines: List<Line> }
+
+pub fn Count.request_food(self) -> Stocked {
+  if @asks_for_fish { :fish } else { :rice }
+}
+
+pub fn Count.stock_on(self, place: Place) -> List<Line> {
+  village = @villages[Int(place)]
+  basics: List<(Stocked, u8, Few)> = [
+    (:water, village.water, 0),
+    (:fuel, u8(village.fuel), 0),
+    (:rice, village.rice, 9),
+    (:fish, village.fish, 5),
+  ]
+  basics.map(((item, units, date)) => Line {
+    place,
+    item,
+    units,
+    date,
+    is_dated: false,
+    promise: none,
+  }) + @lines.filter(line => line.place == place)
+}
+
+pub fn Count.shipments(self) -> List<Shipment> { @lines.filter_map(line => line.shipment()) }
+
+// The count is made just before a leap day.
+pub fn date_on(day: Int) -> Date {
+  Date { year: 2028, month: 2, day: 26 }.plus_days(day) else panic("it's only a few days")
+}
+
+pub fn decimal(thousandths: Int) -> Text {
+  "{thousandths / 1000}.{(thousandths % 1000).zero_pad(3)}".without_trailing_zeros()
+}
+
+fn food_json(food: Stocked) -> Text {
+  """
+    \{"name": "{food.name}", "kcal_per_kg": {food.kcal_per_kg},
+     "water_per_kg": {decimal(food.ml_of_water)}, "fuel_per_kg": {decimal(food.ml_of_fuel)}}
+    """
+}
+
+fn goods_json(line: Line, amount: Int) -> Text {
+  use_by = line.use_by().map(day => ", \"use_by\": \"{date_on(day)}\"") else ""
+  "\"item\": \"{line.item.name}\", \"amount\": {decimal(amount)}{use_by}"
+}
+
+fn islet_json(count: Count, place: Place) -> Text {
+  village = count.villages[Int(place)]
+  stock = count.stock_on(place).map(line => "\{{goods_json(line, line.amount())}}")
+  """
+    \{"name": "{place.name}", "adults": {village.adults}, "children": {village.children},
+     "under_fives": {village.under_fives}, "stock": [{stock.join(",")}]}
+    """
+}
+
+fn transfer_json(shipment: Shipment) -> Text {
+  """
+    \{"from": "{shipment.line.place.name}", "to": "{shipment.to.name}",
+     "arrives": "{date_on(shipment.arrives)}", {goods_json(shipment.line, shipment.amount)}}
+    """
+}
+
+pub fn Count.json(self) -> Text {
+  """
+    \{"date": "{date_on(0)}", "next_ship": "{date_on(@ship)}",
+     "request_food": "{@request_food().name}",
+     "foods": [{Stocked.all.filter(item => item.is_food()).map(food_json).join(",")}],
+     "islets": [{Place.all.map(place => islet_json(self, place)).join(",")}],
+     "transfers": [{@shipments().map(transfer_json).join(",")}]}
+    """
+}
