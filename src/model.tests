@@ -86,7 +86,7 @@ fn eat(edit stock: [Goods], wanted: Int, day: Int) -> Int {
   max(wanted - energy, 0)
 }
 
-fn plenty_of(items: [Item], day: Int) -> List<Goods> {
+pub fn plenty_of(items: [Item], day: Int) -> List<Goods> {
   items.map(item => fixtures.goods(item, 1_000_000_000, arrives: day))
 }
 
@@ -112,7 +112,7 @@ fn cause_of_hunger(stock: [Goods], missing: Int, day: Int) -> Lack {
 }
 
 // Returns what people lacked, if they didn't all have enough.
-fn live(edit stock: [Goods], needs: Needs, day: Int) -> Lack? {
+pub fn live(edit stock: [Goods], needs: Needs, day: Int) -> Lack? {
   has_drunk = pour(edit stock, :water, needs.drinking_ml, day)
   missing = eat(edit stock, needs.kcal * 1000, day)
   if not has_drunk { return :drinking_water }
@@ -120,7 +120,7 @@ fn live(edit stock: [Goods], needs: Needs, day: Int) -> Lack? {
 }
 
 // Returns the first shortage, and what's never used of each of the goods.
-fn model(end: Int, needs: Needs, take stock: List<Goods>) -> (Shortage?, List<Goods>) {
+pub fn follow(end: Int, needs: Needs, take stock: List<Goods>) -> (Shortage?, List<Goods>) {
   var first: Shortage? = none
   for day in 0..end {
     if live(edit stock, needs, day) is some(lack) and first is none {
@@ -149,7 +149,7 @@ test "the estimate, its cause and the use of each lot match the model" (
 ) {
   stock = stock_of(lines, water, fuel, rice)
   needs = Needs { kcal: kcal * 3, drinking_ml }
-  (shortage, unused) = model(14, needs, stock)
+  (shortage, unused) = follow(14, needs, stock)
   expect larder.shortage_before(14, needs, stock) == shortage
   expect larder.on_morning_of(14, needs, stock).stock.map(lot => lot.spoiled + lot.left)
     == by_expiry(unused).map(i => Int(unused[i].amount))
@@ -167,8 +167,8 @@ test "with the request, the model lasts until the ship" (
   stock = stock_of(lines, water, fuel, rice)
   needs = Needs { kcal: kcal * 20, drinking_ml: 9 }
   asked = request.to_last_until(ship, needs, stock, kind.food())
-  expect asked?.day == model(ship, needs, stock).0?.day
-  if asked is some(extra) { expect model(ship, needs, stock + extra.goods()).0 is none }
+  expect asked?.day == follow(ship, needs, stock).0?.day
+  if asked is some(extra) { expect follow(ship, needs, stock + extra.goods()).0 is none }
 }
 
 // Drawn stock is seldom short of water and fuel at once, so this tries every small kitchen.
@@ -180,7 +180,7 @@ test "the cause matches the model when water and fuel both run low" {
   for first in foods {
     for second in foods {
       stock = [fixtures.goods(:water, water), fixtures.goods(:fuel, fuel), first, second]
-      expect larder.shortage_before(1, needs, stock) == model(1, needs, stock).0
+      expect larder.shortage_before(1, needs, stock) == follow(1, needs, stock).0
     }
   }
 }
@@ -236,7 +236,7 @@ test "with any less than the request, people go short or can't cook in expiry or
   needs = Needs { kcal: kcal * each(3, 40), drinking_ml: 9 }
   asked = request.to_last_until(ship, needs, stock, kind.food()) else return
   for less in smaller_requests(asked) {
-    expect model(ship, needs, stock + less.goods()).0 is not none
+    expect follow(ship, needs, stock + less.goods()).0 is not none
       or (less.grams == asked.grams
         and menu(ship, needs, stock + less.goods()) != menu(ship, needs, stock + asked.goods()))
   }
@@ -256,6 +256,6 @@ test "with one kind of food, any less than the request leaves people short" (
   needs = Needs { kcal: kcal * 40, drinking_ml }
   asked = request.to_last_until(ship, needs, stock, kind.food()) else return
   for less in smaller_requests(asked) {
-    expect model(ship, needs, stock + less.goods()).0 is not none
+    expect follow(ship, needs, stock + less.goods()).0 is not none
   }
 }

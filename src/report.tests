@@ -1,0 +1,139 @@
+// Compares what's printed for a drawn file with answers that the slow model works out from it.
+import ./counts { Count, Line, Place, Stocked, date_on, decimal }
+import ./fixtures
+import ./larder { Lack }
+import ./model
+import ./supplies { Food, Goods, Needs }
+
+fn item_of(stocked: Stocked) -> Item {
+  if stocked is :water { return :water }
+  if stocked is :fuel { return :fuel }
+  :food(Food {
+    name: stocked.name,
+    kcal_per_kg: stocked.kcal_per_kg,
+    cooking_water: stocked.ml_of_water,
+    cooking_fuel: stocked.ml_of_fuel,
+  })
+}
+
+fn goods_of(line: Line, amount: Amount, arrives: Day = 0) -> Goods {
+  fixtures.goods(item_of(line.item), amount, line.use_by(), arrives)
+}
+
+fn needs_of(count: Count, place: Place) -> Needs {
+  village = count.villages[Int(place)]
+  Needs {
+    kcal: 2300 * village.adults + 1800 * village.children + 1200 * village.under_fives,
+    drinking_ml: 3000 * village.adults + 2000 * village.children + 1300 * village.under_fives,
+  }
+}
+
+fn supplies_of(count: Count, place: Place) -> List<Goods> {
+  var stock = count.stock_on(place).map(line => goods_of(line, line.amount()))
+  for sent in count.shipments().filter(shipment => shipment.line.place == place) {
+    var owed = goods_of(sent.line, sent.amount)
+    for edit goods in stock {
+      taken = if goods.batch == owed.batch { min(goods.amount, owed.amount) } else { 0 }
+      goods.amount -= taken
+      owed.amount -= taken
+    }
+  }
+
+  received = count.shipments().filter(shipment => shipment.to == place)
+  stock + received.map(shipment => goods_of(shipment.line, shipment.amount, shipment.arrives))
+}
+
+fn old_days(lines: [Line], needs: Needs) -> Int {
+  water = lines.filter(line => line.item is :water).sum(line => line.amount())
+  energy = lines.sum(line => line.amount() * line.item.kcal_per_kg)
+  min(water / needs.drinking_ml, energy / (needs.kcal * 1000))
+}
+
+// What the report should say of an islet. Its rows have single spaces.
+data Expected { days: Int, estimate: Text, request: Text? = none }
+
+fn expected_of(count: Count, place: Place) -> Expected {
+  needs = needs_of(count, place)
+  if needs.kcal == 0 {
+    return Expected { days: Int.max_value(), estimate: "{place.name} - - nobody lives here yes" }
+  }
+
+  var stock = supplies_of(count, place), days = 0
+  loop {
+    if model.live(edit stock, needs, days) is some(lack) {
+      return expected_of_shortage(count, place, days, lack)
+    }
+
+    days += 1
+  }
+}
+
+fn expected_of_shortage(count: Count, place: Place, days: Int, lack: Lack) -> Expected {
+  simple = old_days(count.stock_on(place), needs_of(count, place))
+  row = "{place.name} {simple} {days} {date_on(days)}, {lack.name.replace("_", " ")}"
+  early = count.ship - days
+  if early <= 0 { return Expected { days, estimate: "{row} yes" } }
+  Expected {
+    days,
+    estimate: "{row} NO, {early} {if early == 1 { "day" } else { "days" }} early",
+    request: "{place.name} {date_on(days)} {expected_request(count, place, days)}",
+  }
+}
+
+// It's what people would use from this day on if they could have all they wanted, rounded up.
+fn expected_request(count: Count, place: Place, day: Int) -> Text {
+  food = count.request_food()
+  own = supplies_of(count, place)
+  offer = model.plenty_of([:water, :fuel, item_of(food)], day)
+  (_, unused) = model.follow(count.ship, needs_of(count, place), own + offer)
+  var parts = List<Text>()
+  for i, label in ["L of water", "L of fuel", "kg of {food.name}"] {
+    whole = (offer[i].amount - unused[own.size + i].amount + 999) / 1000
+    if whole > 0 { parts.push("{whole} {label}") }
+  }
+
+  parts.join(", ")
+}
+
+fn expected_account(count: Count, place: Place, item: Stocked, unused: [Goods]) -> Text? {
+  lines = count.stock_on(place).filter(line => line.item == item)
+  shipments = count.shipments().filter(shipment => shipment.line.item == item)
+  rest = unused.filter(goods => goods.batch.item == item_of(item))
+  if rest.is_empty() { return none }
+
+  opening = lines.sum(line => line.amount())
+  sent = shipments.filter(shipment => shipment.line.place == place).sum(shipment => shipment.amount)
+  received = shipments.filter(shipment => shipment.to == place).sum(shipment => shipment.amount)
+  expired = rest.filter(goods => goods.batch.use_by is some(last) and last < count.ship)
+  spoiled = expired.sum(goods => goods.amount)
+  left = rest.sum(goods => goods.amount) - spoiled
+  amounts = [opening, sent, received, opening - sent + received - spoiled - left, spoiled, left]
+  columns = amounts.map(amount => decimal(amount).with_commas())
+  "{item.name} ({if item.is_food() { "kg" } else { "L" }}) {columns.join(" ")}"
+}
+
+// Returns the lines of each section of the report, with single spaces.
+fn printed(count: Count) -> List<List<Text>> {
+  atoll = survey.read(count.json())
+  text = write(atoll, outlook.of_atoll(atoll))
+  text.split_text("\n\n").map(section => section.lines().map(line => line.words().list().join(" ")))
+}
+
+test "both estimates, the date, the cause, the verdict and the request are right" (count: Count) {
+  sections = printed(count)
+  islets = Place.all.map(place => expected_of(count, place)).sorted_by(islet => islet.days)
+  expect sections[1][1..] == islets.map(islet => islet.estimate)
+  expect sections[2][1..] == islets.filter_map(islet => islet.request)
+  expect (sections[2] == ["Nothing needs to be requested."]) == (islets[0].days >= count.ship)
+}
+
+test "each islet's account is right" (count: Count) {
+  sections = printed(count)
+  for place in Place.all {
+    section = sections.first_where(lines => lines[0].starts_with("{place.name} needs"))
+      else panic("every islet has an account")
+    (_, unused) = model.follow(count.ship, needs_of(count, place), supplies_of(count, place))
+    rows = Stocked.all.filter_map(item => expected_account(count, place, item, unused))
+    expect section[2..section.size - 1].sorted() == rows.sorted()
+  }
+}
