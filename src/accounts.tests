@@ -16,9 +16,9 @@ test "each item's lots and transfers are added up" {
   ]
   people = People { adults: 1, children: 0, under_fives: 0 }
   islet = Islet { name: "A", people, counted, supplies: transfers.supplies_of("A", counted, plan) }
-  stock = larder.on_morning_of(4, one_person, islet.supplies).stock
+  closing = larder.on_morning_of(4, one_person, islet.supplies)
 
-  rows = of_islet(islet, plan, stock)
+  rows = of_islet(islet, plan, closing)
   expect rows.map(row => row.item) == [:water, :fuel, :food(biscuits)]
   expect rows.map(row => [row.opening, row.sent, row.received, row.used, row.spoiled, row.left])
     == [[20_000, 1000, 0, 12_000, 0, 7000], [0, 0, 70, 0, 0, 70], [14_000, 0, 0, 4000, 3000, 7000]]

@@ -22,7 +22,7 @@ pub fn eat(edit stock: [Lot], day: Day, need: Energy, water: Amount, fuel: Amoun
   claim water_to_cook(stock) - water_to_cook(old stock) <= result.water * 1000
     and result.water <= water
   claim fuel_to_cook(stock) - fuel_to_cook(old stock) <= result.fuel * 1000 and result.fuel <= fuel
-  claim used_only_in_date(old stock, stock, day)
+  claim used_only_in_date(old stock, stock, day) and lots.nothing_spoiled(old stock, stock)
   claim every item: Item {
     if item is not :food(_) {
       used_of(stock, item) == used_of(old stock, item)

@@ -34,8 +34,12 @@ pub type Larder {
   claim every lot in @stock {
     if lot.goods.batch.use_by is some(last) and last < 0 { lot.used == 0 }
   }
+  // Nothing that has expired is left over, and nothing else has spoiled.
+  claim every lot in @stock {
+    if lot.goods.expires_before(@day) { lot.left == 0 } else { lot.spoiled == 0 }
+  }
 
-spec fn Larder.holds(self, stock: [Goods]) -> Bool {
+pub spec fn Larder.holds(self, stock: [Goods]) -> Bool {
   is_permutation(@stock.map(lot => lot.goods), stock)
 }
 

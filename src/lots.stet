@@ -75,6 +75,10 @@ pub spec fn same_food_eaten(before: [Lot], after: [Lot]) -> Bool {
     and fuel_to_cook(after) == fuel_to_cook(before)
 }
 
+pub spec fn nothing_spoiled(before: [Lot], after: [Lot]) -> Bool {
+  after.size == before.size and every i in 0..before.size { after[i].spoiled == before[i].spoiled }
+}
+
 // They're lots of the same goods, and any that was used had arrived by this day, and hadn't
 // expired.
 pub spec fn used_only_in_date(before: [Lot], after: [Lot], day: Day) -> Bool {
@@ -116,7 +120,7 @@ pub fn draw(edit lots: [Lot], item: Item, wanted: Amount, day: Day) -> Amount {
   }
 
   claim if item is not :food(_) { same_food_eaten(old lots, lots) }
-  claim used_only_in_date(old lots, lots, day)
+  claim used_only_in_date(old lots, lots, day) and nothing_spoiled(old lots, lots)
 
   var missing = wanted
   for edit lot in lots {
@@ -134,6 +138,14 @@ pub fn spoil_expired(edit lots: [Lot], day: Day) {
   claim same_food_eaten(old lots, lots)
   claim lots.size == (old lots).size and every i in 0..lots.size {
     lots[i].goods == (old lots)[i].goods and lots[i].used == (old lots)[i].used
+  }
+
+  claim every i in 0..lots.size {
+    if lots[i].goods.expires_before(day) {
+      lots[i].left == 0
+    } else {
+      lots[i].spoiled == (old lots)[i].spoiled
+    }
   }
 
   for edit lot in lots { lot.spoil_if_expired(day) }

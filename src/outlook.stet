@@ -34,6 +34,8 @@ fn simple_days(needs: Needs, stock: [Goods]) -> Size? {
 }
 
 fn of_islet(atoll: Atoll, islet: Islet) -> Outlook {
+  proved require islet.follows(atoll.plan)
+
   needs = Legacy.daily_needs(islet.people)
   calendar_end = time.days_between(atoll.date, last_date) + 1
   asked = request.to_last_until(
@@ -49,7 +51,7 @@ fn of_islet(atoll: Atoll, islet: Islet) -> Outlook {
     simple_days: simple_days(needs, islet.counted),
     shortage: larder.shortage_before(calendar_end, needs, islet.supplies),
     request: asked,
-    accounts: accounts.of_islet(islet, atoll.plan, at_ship.stock),
+    accounts: accounts.of_islet(islet, atoll.plan, at_ship),
     drinking_water: at_ship.drinking_water,
     cooking_water: at_ship.cooking_water,
   }

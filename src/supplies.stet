@@ -40,3 +40,12 @@ pub data Goods { batch: Batch, amount: Amount, arrives: Day = 0 }
 pub fn Goods.amount_of(self, item: Item) -> Amount {
   if @batch.item == item { @amount } else { 0 }
 }
+
+// The rest are terms for claims. The code doesn't use them, so it can't share a slip with them.
+pub spec fn Goods.expires_before(self, day: Int) -> Bool {
+  @batch.use_by is some(last) and last < day
+}
+
+pub spec fn total_of(stock: [Goods], item: Item) -> Int {
+  stock.sum(goods => if goods.batch.item == item { goods.amount } else { 0 })
+}

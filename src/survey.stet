@@ -5,19 +5,24 @@ import ./legacy { HeadCount, People }
 import ./supplies { Batch, Food, Goods, Item, KcalPerKg, max_amount }
 import ./transfers { Transfer }
 
-pub data Atoll {
-  date: Date,
-  days_to_ship: Size,
-  request_food: Food,
-  islets: List<Islet>,
-  plan: List<Transfer>,
+pub type Atoll {
+  pub readonly date: Date,
+  pub readonly days_to_ship: Size,
+  pub readonly request_food: Food,
+  pub readonly islets: List<Islet>,
+  pub readonly plan: List<Transfer>,
 }
+  claim every islet in @islets { islet.follows(@plan) }
 
 pub data Islet {
   name: Text,
   people: People,
   counted: List<Goods>,   // What's on the islet on day 0.
   supplies: List<Goods>,  // What it can count on, with the planned transfers.
+}
+
+pub spec fn Islet.follows(self, plan: [Transfer]) -> Bool {
+  transfers.adds_up(@supplies, @name, @counted, plan)
 }
 
 pub data Invalid { message: Text }
@@ -139,6 +144,10 @@ fn read_plan(survey: Survey, catalog: Catalog, islets: Set<Text>) -> List<Transf
 }
 
 fn read_islets(entries: [IsletEntry], catalog: Catalog, plan: [Transfer]) -> List<Islet> {
+  claim if succeeds {
+    every islet in result { islet.follows(plan) }
+  }
+
   var islets = List<Islet>(), total = 0
   for index, entry in entries {
     var counted = List<Goods>()

@@ -1,5 +1,5 @@
 // Decides which goods an islet can count on. Islets affect each other only through this module.
-import ./supplies { Batch, Goods }
+import ./supplies { Batch, Goods, Item, total_of }
 
 pub data Transfer { from: Text, to: Text, goods: Goods }
 
@@ -16,6 +16,30 @@ spec fn promised_by(islet: Str, plan: [Transfer], batch: Batch) -> Int {
   } else {
     0
   })
+}
+
+pub spec fn sent_by(islet: Str, plan: [Transfer], item: Item) -> Int {
+  plan.sum(move => if move.from == islet and move.goods.batch.item == item {
+    move.goods.amount
+  } else {
+    0
+  })
+}
+
+pub spec fn sent_to(islet: Str, plan: [Transfer], item: Item) -> Int {
+  plan.sum(move => if move.to == islet and move.goods.batch.item == item {
+    move.goods.amount
+  } else {
+    0
+  })
+}
+
+// The islet has as much of each item as was counted there, less what it sends, plus what it's sent.
+pub spec fn adds_up(stock: [Goods], islet: Str, counted: [Goods], plan: [Transfer]) -> Bool {
+  every item: Item {
+    total_of(stock, item)
+      == total_of(counted, item) - sent_by(islet, plan, item) + sent_to(islet, plan, item)
+  }
 }
 
 // They're the same lines of the count, and none has grown.
@@ -39,12 +63,23 @@ fn set_aside(edit stock: [Goods], promised: Goods) -> Bool {
   }
 
   claim is_part_of(stock, old stock)
+  claim if result {
+    every item: Item {
+      total_of(stock, item)
+        == total_of(old stock, item) - if item == promised.batch.item { promised.amount } else { 0 }
+    }
+  }
 
   var missing = promised.amount
   for at, edit goods in stock {
     invariant missing == max(promised.amount - total((old stock)[..at], promised.batch), 0)
     invariant total(stock, promised.batch)
       == total(old stock, promised.batch) - (promised.amount - missing)
+    invariant every item: Item {
+      total_of(stock, item)
+        == total_of(old stock, item)
+          - if item == promised.batch.item { promised.amount - missing } else { 0 }
+    }
 
     if goods.batch != promised.batch { continue }
     amount = min(missing, goods.amount)
@@ -73,6 +108,7 @@ pub fn supplies_of(islet: Str, counted: [Goods], plan: [Transfer]) -> List<Goods
     }
   }
 
+  claim if succeeds { adds_up(result, islet, counted, plan) }
   claim if fails {
     any batch: Batch { promised_by(islet, plan, batch) > total(counted, batch) }
   }
@@ -81,6 +117,10 @@ pub fn supplies_of(islet: Str, counted: [Goods], plan: [Transfer]) -> List<Goods
   for index, transfer in plan {
     invariant every batch: Batch {
       total(kept, batch) == total(counted, batch) - promised_by(islet, plan[..index], batch)
+    }
+
+    invariant every item: Item {
+      total_of(kept, item) == total_of(counted, item) - sent_by(islet, plan[..index], item)
     }
 
     if transfer.from == islet and not set_aside(edit kept, transfer.goods) {
