@@ -12,7 +12,39 @@ fn ml_to_cook(grams: Energy, rate: MlPerKg) -> Amount { (grams * rate).ceil_div(
 
 // Returns as many of the grams as the available water or fuel can cook.
 fn cookable(grams: Energy, rate: MlPerKg, available: Amount) -> Amount {
+  claim result <= grams and ml_to_cook(result, rate) <= available
+  claim result == grams or (available - ml_to_cook(result, rate)) * 1000 < rate
+
   if ml_to_cook(grams, rate) <= available { grams } else { available * 1000 / rate }
+}
+
+// The lot still has a gram of food that's good today, and there's the water and fuel to cook it.
+pub spec fn has_more_to_eat(before: Lot, after: Lot, day: Int, water: Int, fuel: Int) -> Bool {
+  before.goods.batch.item is :food(food)
+    and before.goods.is_good_on(day)
+    and after.used - before.used < before.left
+    and food.cooking_water <= water * 1000
+    and food.cooking_fuel <= fuel * 1000
+}
+
+// No food was eaten ahead of one that expires sooner and that the remaining water and fuel can
+// cook.
+pub spec fn eaten_in_expiry_order(
+  before: [Lot],
+  after: [Lot],
+  day: Int,
+  water: Int,
+  fuel: Int,
+) -> Bool {
+  after.size == before.size and every i in 0..before.size {
+    every j in 0..before.size {
+      if has_more_to_eat(before[i], after[i], day, water, fuel)
+          and before[j].goods.batch.item is :food(_)
+          and before[j].goods.last_day() > before[i].goods.last_day() {
+        after[j].used == before[j].used
+      }
+    }
+  }
 }
 
 // Eats from the lots in order until the need is met. What can't be cooked with the given water and
@@ -30,8 +62,19 @@ pub fn eat(edit stock: [Lot], day: Day, need: Energy, water: Amount, fuel: Amoun
     }
   }
 
+  claim if lots.is_in_expiry_order(old stock) {
+    eaten_in_expiry_order(old stock, stock, day, water - result.water, fuel - result.fuel)
+  }
+
   var meal = Meal { missing: need, water: 0, fuel: 0 }
-  for edit lot in stock {
+  for at, edit lot in stock {
+    invariant meal.water <= water and meal.fuel <= fuel
+    invariant every i in 0..at {
+      if has_more_to_eat((old stock)[i], stock[i], day, water - meal.water, fuel - meal.fuel) {
+        meal.missing == 0 and every j in i + 1..at { stock[j].used == (old stock)[j].used }
+      }
+    }
+
     :food(food) = lot.goods.batch.item else continue
     wanted = min(meal.missing.ceil_div(food.kcal_per_kg), lot.usable(day))
     grams = min(

@@ -1,7 +1,7 @@
 // Follows one islet's supplies from day to day.
 import ./cooking { Energy }
 import ./lots { Lot, energy_eaten, fuel_to_cook, used_of, used_only_in_date, water_to_cook }
-import ./supplies { Amount, Day, Goods, Needs }
+import ./supplies { Amount, Day, Goods, Item, Needs }
 
 pub table Lack   | text: Str {
   drinking_water | "drinking water"
@@ -34,6 +34,7 @@ pub type Larder {
   claim every lot in @stock {
     if lot.goods.batch.use_by is some(last) and last < 0 { lot.used == 0 }
   }
+  claim lots.is_in_expiry_order(@stock)
   // Nothing that has expired is left over, and nothing else has spoiled.
   claim every lot in @stock {
     if lot.goods.expires_before(@day) { lot.left == 0 } else { lot.spoiled == 0 }
@@ -79,6 +80,12 @@ fn cause_of_hunger(stock: [Lot], day: Day, missing: Energy) -> Lack {
   if lacks_water { :cooking_water } else { :cooking_fuel }
 }
 
+// Returns how much of what was at hand in the morning wasn't used that day.
+spec fn spare(item: Item, morning: Larder, next: Larder) -> Int {
+  lots.at_hand(morning.stock, item, morning.day)
+    - (used_of(next.stock, item) - used_of(morning.stock, item))
+}
+
 // People drink, and then cook with the water that remains. On a short day they use what there is.
 fn Larder.live_a_day(edit self) {
   claim @day == old @day + 1 and @needs == old @needs
@@ -87,6 +94,15 @@ fn Larder.live_a_day(edit self) {
 
   // Expired food, and goods that haven't arrived, are never used.
   claim used_only_in_date(old @stock, @stock, old @day)
+
+  // The food that expires first is eaten first, as far as it can be cooked.
+  claim cooking.eaten_in_expiry_order(
+    old @stock,
+    @stock,
+    old @day,
+    spare(:water, old self, self),
+    spare(:fuel, old self, self),
+  )
 
   // The day is the first shortage exactly when people first have too little to drink or eat.
   claim if old @first_shortage is none {

@@ -90,11 +90,18 @@ pub spec fn used_only_in_date(before: [Lot], after: [Lot], day: Day) -> Bool {
   }
 }
 
+pub spec fn is_in_expiry_order(lots: [Lot]) -> Bool {
+  every j in 0..lots.size {
+    every i in 0..j { lots[i].goods.last_day() <= lots[j].goods.last_day() }
+  }
+}
+
 // Returns a lot for each of the goods, with the first to expire first and those that keep last.
 // Ties stay in the order given.
 pub fn in_expiry_order(stock: [Goods]) -> List<Lot> {
   claim is_permutation(result.map(lot => lot.goods), stock)
   claim every lot in result { lot.used == 0 }
+  claim is_in_expiry_order(result)
 
   var lots = stock.map(goods => Lot(goods))
   lots.sort_by(lot => lot.goods.batch.use_by else Int.max_value())
@@ -112,11 +119,16 @@ pub fn usable(lots: [Lot], item: Item, day: Day) -> Amount {
 pub fn draw(edit lots: [Lot], item: Item, wanted: Amount, day: Day) -> Amount {
   claim result == min(wanted, at_hand(old lots, item, day))
   claim used_of(lots, item) == used_of(old lots, item) + result
+  claim at_hand(lots, item, day) == at_hand(old lots, item, day) - result
   claim every other: Item {
     if other != item {
       used_of(lots, other) == used_of(old lots, other)
         and at_hand(lots, other, day) == at_hand(old lots, other, day)
     }
+  }
+
+  claim every i in 0..lots.size {
+    if not lots[i].is_of(item) { lots[i] == (old lots)[i] }
   }
 
   claim if item is not :food(_) { same_food_eaten(old lots, lots) }

@@ -46,6 +46,13 @@ pub spec fn Goods.expires_before(self, day: Int) -> Bool {
   @batch.use_by is some(last) and last < day
 }
 
+pub spec fn Goods.is_good_on(self, day: Int) -> Bool {
+  @arrives <= day and not @expires_before(day)
+}
+
+// Goods that keep forever expire after all the others.
+pub spec fn Goods.last_day(self) -> Int { @batch.use_by else Int.max_value() }
+
 pub spec fn total_of(stock: [Goods], item: Item) -> Int {
   stock.sum(goods => if goods.batch.item == item { goods.amount } else { 0 })
 }
