@@ -1,7 +1,9 @@
 // Follows one islet's supplies from day to day.
+part proofs/larder
+
 import ./cooking { Energy }
 import ./lots { Lot, energy_eaten, fuel_to_cook, used_of, used_only_in_date, water_to_cook }
-import ./supplies { Amount, Day, Goods, Item, Needs }
+import ./supplies { Amount, Day, Goods, Item, Needs, energy_during, total_during }
 
 pub table Lack   | text: Str {
   drinking_water | "drinking water"
@@ -166,20 +168,37 @@ proof fn uses_no_more_than_it_holds(larder: Larder, stock: [Goods]) {
   permutation_sum(held, stock, goods => unexpired_energy(goods))
 }
 
+// Each run of these days has enough water and food in just the goods that are good during that run.
+pub spec fn is_covered(days: Int, needs: Needs, stock: [Goods]) -> Bool {
+  every to in 0..=days {
+    every from in 0..to {
+      (to - from) * needs.drinking_ml <= total_during(stock, :water, from, to)
+        and (to - from) * needs.kcal * 1000 <= energy_during(stock, from, to)
+    }
+  }
+}
+
 // Returns the first shortage that comes before the day `end`.
 pub fn shortage_before(end: Size, needs: Needs, stock: [Goods]) -> Shortage? {
   // Nobody is promised more days than there's water for, or food that hasn't already expired.
   claim (result?.day else end) * needs.drinking_ml <= stock.sum(goods => goods.amount_of(:water))
   claim (result?.day else end) * needs.kcal * 1000 <= stock.sum(goods => unexpired_energy(goods))
 
+  // Nothing is counted for a day after it expires, or before it arrives.
+  claim is_covered(result?.day else end, needs, stock)
+
   if needs.is_nothing() { return none }
   var larder = Larder(needs, stock)
   while larder.day < end and larder.first_shortage is none {
     invariant larder.day <= end and larder.needs == needs and larder.holds(stock)
+    invariant larder.has_supplied_each_run()
 
+    spec morning = larder
     larder.live_a_day()
+    proof a_day_extends_each_run(morning, larder)
   }
 
   proof uses_no_more_than_it_holds(larder, stock)
+  proof each_run_is_covered(larder, stock)
   larder.first_shortage
 }

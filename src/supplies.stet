@@ -50,9 +50,31 @@ pub spec fn Goods.is_good_on(self, day: Int) -> Bool {
   @arrives <= day and not @expires_before(day)
 }
 
+// They've arrived and are in date on at least one of the days in `from..to`.
+pub spec fn Goods.is_good_during(self, from: Int, to: Int) -> Bool {
+  max(from, @arrives) < to and not @expires_before(max(from, @arrives))
+}
+
 // Goods that keep forever expire after all the others.
 pub spec fn Goods.last_day(self) -> Int { @batch.use_by else Int.max_value() }
 
 pub spec fn total_of(stock: [Goods], item: Item) -> Int {
   stock.sum(goods => if goods.batch.item == item { goods.amount } else { 0 })
+}
+
+pub spec fn total_during(stock: [Goods], item: Item, from: Int, to: Int) -> Int {
+  stock.sum(goods => if goods.batch.item == item and goods.is_good_during(from, to) {
+    goods.amount
+  } else {
+    0
+  })
+}
+
+// In thousandths of a kcal.
+pub spec fn Goods.energy_in(self, grams: Int) -> Int {
+  if @batch.item is :food(food) { grams * food.kcal_per_kg } else { 0 }
+}
+
+pub spec fn energy_during(stock: [Goods], from: Int, to: Int) -> Int {
+  stock.sum(goods => if goods.is_good_during(from, to) { goods.energy_in(goods.amount) } else { 0 })
 }
