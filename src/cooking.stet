@@ -5,6 +5,9 @@ import ./supplies { Amount, Day, Item, MlPerKg }
 // Grams times kcal per kg gives thousandths of a kcal, so energy is counted in those.
 pub type Energy = Int where 0 <= it <= 10_000_000_000_000
 
+// No gram of food has more energy than this.
+pub const richest_gram = 10_000
+
 pub data Meal { missing: Energy, water: Amount, fuel: Amount }
 
 // Rounds up, so that small portions are never cooked for free.
@@ -47,6 +50,11 @@ pub spec fn eaten_in_expiry_order(
   }
 }
 
+// It's no more than the exact amount, which is in thousandths, with each portion rounded up.
+pub spec fn is_only_rounded_up(ml: Int, exact: Int, portions: Int) -> Bool {
+  ml * 1000 <= exact + if exact > 0 { portions * 1000 } else { 0 }
+}
+
 // Eats from the lots in order until the need is met. What can't be cooked with the given water and
 // fuel is passed over for the next lot. The caller has to draw the meal's water and fuel.
 pub fn eat(edit stock: [Lot], day: Day, need: Energy, water: Amount, fuel: Amount) -> Meal {
@@ -66,9 +74,29 @@ pub fn eat(edit stock: [Lot], day: Day, need: Energy, water: Amount, fuel: Amoun
     eaten_in_expiry_order(old stock, stock, day, water - result.water, fuel - result.fuel)
   }
 
+  // Nobody goes hungry beside food that could be eaten.
+  claim if result.missing > 0 {
+    every i in 0..stock.size {
+      not has_more_to_eat((old stock)[i], stock[i], day, water - result.water, fuel - result.fuel)
+    }
+  }
+
+  // Nothing is wasted, but for rounding.
+  claim energy_eaten(stock) - energy_eaten(old stock) <= need + richest_gram
+  claim is_only_rounded_up(
+    result.water,
+    water_to_cook(stock) - water_to_cook(old stock),
+    stock.size,
+  )
+  claim is_only_rounded_up(result.fuel, fuel_to_cook(stock) - fuel_to_cook(old stock), stock.size)
+  claim lots.energy_at_hand(stock, day) + energy_eaten(stock)
+    == lots.energy_at_hand(old stock, day) + energy_eaten(old stock)
+
   var meal = Meal { missing: need, water: 0, fuel: 0 }
   for at, edit lot in stock {
     invariant meal.water <= water and meal.fuel <= fuel
+    invariant is_only_rounded_up(meal.water, water_to_cook(stock) - water_to_cook(old stock), at)
+    invariant is_only_rounded_up(meal.fuel, fuel_to_cook(stock) - fuel_to_cook(old stock), at)
     invariant every i in 0..at {
       if has_more_to_eat((old stock)[i], stock[i], day, water - meal.water, fuel - meal.fuel) {
         meal.missing == 0 and every j in i + 1..at { stock[j].used == (old stock)[j].used }

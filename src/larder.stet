@@ -61,6 +61,9 @@ fn could_cook(stock: [Lot], day: Day, need: Energy, water: Amount, fuel: Amount)
 
 // Says why people are still hungry, given the stock that's left after they've eaten all they could.
 fn cause_of_hunger(stock: [Lot], day: Day, missing: Energy) -> Lack {
+  claim result is not :drinking_water
+  claim (result is :food) == (lots.energy_at_hand(stock, day) < missing)
+
   var uncooked = 0, first_lacks_water = false
   water = lots.usable(stock, :water, day)
   fuel = lots.usable(stock, :fuel, day)
@@ -88,6 +91,34 @@ spec fn spare(item: Item, morning: Larder, next: Larder) -> Int {
     - (used_of(next.stock, item) - used_of(morning.stock, item))
 }
 
+// People drink what they need if it's there, and don't go hungry beside food that they could eat.
+spec fn takes_what_it_can(morning: Larder, next: Larder) -> Bool {
+  next.drinking_water - morning.drinking_water
+      == min(morning.needs.drinking_ml, lots.at_hand(morning.stock, :water, morning.day))
+    and next.stock.size == morning.stock.size
+    and (energy_eaten(next.stock) - energy_eaten(morning.stock) >= morning.needs.kcal * 1000
+      or every i in 0..next.stock.size {
+        not cooking.has_more_to_eat(
+          morning.stock[i],
+          next.stock[i],
+          morning.day,
+          spare(:water, morning, next),
+          spare(:fuel, morning, next),
+        )
+      })
+}
+
+// They use no more food, cooking water or fuel than the day takes, but for rounding.
+spec fn wastes_nothing(morning: Larder, next: Larder) -> Bool {
+  before = morning.stock
+  after = next.stock
+  water = next.cooking_water - morning.cooking_water
+  fuel = used_of(after, :fuel) - used_of(before, :fuel)
+  energy_eaten(after) - energy_eaten(before) <= morning.needs.kcal * 1000 + cooking.richest_gram
+    and cooking.is_only_rounded_up(water, water_to_cook(after) - water_to_cook(before), before.size)
+    and cooking.is_only_rounded_up(fuel, fuel_to_cook(after) - fuel_to_cook(before), before.size)
+}
+
 // People drink, and then cook with the water that remains. On a short day they use what there is.
 fn Larder.live_a_day(edit self) {
   claim @day == old @day + 1 and @needs == old @needs
@@ -106,6 +137,9 @@ fn Larder.live_a_day(edit self) {
     spare(:fuel, old self, self),
   )
 
+  claim takes_what_it_can(old self, self)
+  claim wastes_nothing(old self, self)
+
   // The day is the first shortage exactly when people first have too little to drink or eat.
   claim if old @first_shortage is none {
     (@first_shortage is none)
@@ -114,6 +148,17 @@ fn Larder.live_a_day(edit self) {
       and (@first_shortage?.day else old @day) == old @day
   } else {
     @first_shortage == old @first_shortage
+  }
+
+  // Drinking water, or else food, is named exactly when there's too little of it at hand.
+  claim if old @first_shortage is none and @first_shortage is some(shortage) {
+    if lots.at_hand(old @stock, :water, old @day) < @needs.drinking_ml {
+      shortage.lack is :drinking_water
+    } else if lots.energy_at_hand(old @stock, old @day) < @needs.kcal * 1000 {
+      shortage.lack is :food
+    } else {
+      shortage.lack is :cooking_water | :cooking_fuel
+    }
   }
 
   drunk = lots.draw(edit @stock, :water, @needs.drinking_ml, @day)

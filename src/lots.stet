@@ -18,6 +18,8 @@ fn Lot.is_expired(self, day: Day) -> Bool { @goods.batch.use_by is some(last) an
 
 // Returns how much of the lot can be used on this day.
 pub fn Lot.usable(self, day: Day) -> Amount {
+  claim result == if @goods.is_good_on(day) { @left } else { 0 }
+
   if day < @goods.arrives or @is_expired(day) { 0 } else { @left }
 }
 
@@ -40,7 +42,8 @@ fn Lot.spoil_if_expired(edit self, day: Day) {
   }
 }
 
-// These terms are for claims. The last three are in thousandths of a kcal or a millilitre.
+// These terms are for claims. Energy, and what it takes to cook, are in thousandths of a kcal or a
+// millilitre.
 pub spec fn used_of(lots: [Lot], item: Item) -> Int {
   lots.sum(lot => if lot.goods.batch.item == item { lot.used } else { 0 })
 }
@@ -51,6 +54,10 @@ pub spec fn at_hand(lots: [Lot], item: Item, day: Day) -> Int {
 
 pub spec fn energy_eaten(lots: [Lot]) -> Int {
   lots.sum(lot => if lot.goods.batch.item is :food(food) { lot.used * food.kcal_per_kg } else { 0 })
+}
+
+pub spec fn energy_at_hand(lots: [Lot], day: Day) -> Int {
+  lots.sum(lot => if lot.goods.is_good_on(day) { lot.goods.energy_in(lot.left) } else { 0 })
 }
 
 pub spec fn water_to_cook(lots: [Lot]) -> Int {
@@ -131,7 +138,10 @@ pub fn draw(edit lots: [Lot], item: Item, wanted: Amount, day: Day) -> Amount {
     if not lots[i].is_of(item) { lots[i] == (old lots)[i] }
   }
 
-  claim if item is not :food(_) { same_food_eaten(old lots, lots) }
+  claim if item is not :food(_) {
+    same_food_eaten(old lots, lots) and energy_at_hand(lots, day) == energy_at_hand(old lots, day)
+  }
+
   claim used_only_in_date(old lots, lots, day) and nothing_spoiled(old lots, lots)
 
   var missing = wanted
