@@ -1,6 +1,7 @@
 // Follows one islet's supplies from day to day.
-part proofs/larder
+part proofs/not_too_long, proofs/not_too_short
 
+import ./bounds { Budget, dependable_energy, is_covered, ration }
 import ./cooking { Energy }
 import ./lots { Lot, energy_eaten, fuel_to_cook, used_of, used_only_in_date, water_to_cook }
 import ./supplies { Amount, Day, Goods, Item, Needs, energy_during, total_during }
@@ -213,16 +214,6 @@ proof fn uses_no_more_than_it_holds(larder: Larder, stock: [Goods]) {
   permutation_sum(held, stock, goods => unexpired_energy(goods))
 }
 
-// Each run of these days has enough water and food in just the goods that are good during that run.
-pub spec fn is_covered(days: Int, needs: Needs, stock: [Goods]) -> Bool {
-  every to in 0..=days {
-    every from in 0..to {
-      (to - from) * needs.drinking_ml <= total_during(stock, :water, from, to)
-        and (to - from) * needs.kcal * 1000 <= energy_during(stock, from, to)
-    }
-  }
-}
-
 // Returns the first shortage that comes before the day `end`.
 pub fn shortage_before(end: Size, needs: Needs, stock: [Goods]) -> Shortage? {
   // Nobody is promised more days than there's water for, or food that hasn't already expired.
@@ -232,15 +223,22 @@ pub fn shortage_before(end: Size, needs: Needs, stock: [Goods]) -> Shortage? {
   // Nothing is counted for a day after it expires, or before it arrives.
   claim is_covered(result?.day else end, needs, stock)
 
+  // An islet that plainly has enough for some number of days is never told that it has fewer.
+  claim every budget: Budget {
+    if result is some(shortage) and budget.is_met(needs, stock) { shortage.day >= budget.days }
+  }
+
   if needs.is_nothing() { return none }
   var larder = Larder(needs, stock)
   while larder.day < end and larder.first_shortage is none {
     invariant larder.day <= end and larder.needs == needs and larder.holds(stock)
-    invariant larder.has_supplied_each_run()
+    invariant larder.has_supplied_each_run() and larder.keeps_to_each_budget(stock)
+    invariant if larder.first_shortage is some(shortage) { shortage.day == larder.day - 1 }
 
     spec morning = larder
     larder.live_a_day()
     proof a_day_extends_each_run(morning, larder)
+    proof a_day_keeps_to_each_budget(morning, larder, stock)
   }
 
   proof uses_no_more_than_it_holds(larder, stock)
