@@ -71,10 +71,14 @@ fn account(item: Item, islet: Islet, plan: [Transfer], closing: Larder) -> Accou
   }
 }
 
+pub spec fn lists_each_once(items: [Item], stock: [Goods]) -> Bool {
+  (every goods in stock { items.has(goods.batch.item) })
+    and every item in items { items.count_of(item) == 1 }
+}
+
 // Returns water, fuel and each food in the stock.
 fn items_in(stock: [Goods]) -> List<Item> {
-  claim every goods in stock { result.has(goods.batch.item) }
-  claim every item in result { result.count_of(item) == 1 }
+  claim lists_each_once(result, stock)
 
   var items: List<Item> = [:water, :fuel]
   for at, goods in stock {
@@ -91,7 +95,7 @@ fn items_in(stock: [Goods]) -> List<Item> {
 pub fn of_islet(islet: Islet, plan: [Transfer], closing: Larder) -> List<Account> {
   proved require islet.follows(plan) and closing.holds(islet.supplies)
   claim every row in result { row.is_true_of(islet, plan, closing) }
-  claim result.map(row => row.item) == items_in(islet.supplies)
+  claim lists_each_once(result.map(row => row.item), islet.supplies)
 
   items = items_in(islet.supplies)
   var rows = List<Account>()

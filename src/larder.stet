@@ -182,13 +182,35 @@ fn Larder.live_a_day(edit self) {
   lots.spoil_expired(edit @stock, @day)
 }
 
+// This is for claims, which can't call a method that edits.
+fn Larder.next_morning(self) -> Larder {
+  var next = copy self
+  next.live_a_day()
+  next
+}
+
+// The larder after each of these days has been lived, once.
+pub spec fn after(days: Int, needs: Needs, stock: [Goods]) -> Larder {
+  if days <= 0 { Larder(needs, stock) } else { after(days - 1, needs, stock).next_morning() }
+}
+
+pub spec fn lasts(days: Int, needs: Needs, stock: [Goods]) -> Bool {
+  (needs.kcal == 0 and needs.drinking_ml == 0)
+    or every day in 0..=days { after(day, needs, stock).first_shortage is none }
+}
+
 // Returns the larder on the morning of the day `end`, whatever ran short before then.
 pub fn on_morning_of(end: Size, needs: Needs, stock: [Goods]) -> Larder {
   // No lot is lost or made up.
   claim result.day == end and result.holds(stock)
+  claim result == after(end, needs, stock)
 
   var larder = Larder(needs, stock)
-  while larder.day < end { larder.live_a_day() }
+  while larder.day < end {
+    invariant larder == after(larder.day, needs, stock)
+
+    larder.live_a_day()
+  }
 
   larder
 }
@@ -228,11 +250,20 @@ pub fn shortage_before(end: Size, needs: Needs, stock: [Goods]) -> Shortage? {
     if result is some(shortage) and budget.is_met(needs, stock) { shortage.day >= budget.days }
   }
 
+  // It's the very first day that's short.
+  claim lasts(result?.day else end, needs, stock)
+  claim if result is some(shortage) {
+    0 <= shortage.day < end
+      and not lasts(shortage.day + 1, needs, stock)
+      and after(shortage.day + 1, needs, stock).first_shortage == shortage
+  }
+
   if needs.is_nothing() { return none }
   var larder = Larder(needs, stock)
   while larder.day < end and larder.first_shortage is none {
     invariant larder.day <= end and larder.needs == needs and larder.holds(stock)
     invariant larder.has_supplied_each_run() and larder.keeps_to_each_budget(stock)
+    invariant larder == after(larder.day, needs, stock) and lasts(larder.day - 1, needs, stock)
     invariant if larder.first_shortage is some(shortage) { shortage.day == larder.day - 1 }
 
     spec morning = larder

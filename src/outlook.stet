@@ -1,6 +1,7 @@
 // Makes both estimates for each islet.
 import time { Date }
 import ./accounts { Account }
+import ./bounds
 import ./larder { Shortage }
 import ./legacy { FoodStock, Legacy }
 import ./request { Request }
@@ -22,6 +23,41 @@ pub data Outlook {
 
 const last_date = Date { year: 9999, month: 12, day: 31 }
 
+fn calendar_end(atoll: Atoll) -> Size { time.days_between(atoll.date, last_date) + 1 }
+
+// The estimate is the first short day with this islet's supplies, and is within their bounds.
+spec fn Outlook.has_estimate_for(self, islet: Islet, end: Int) -> Bool {
+  days = @shortage?.day else end
+  larder.lasts(days, @needs, islet.supplies)
+    and bounds.is_covered(days, @needs, islet.supplies)
+    and (@shortage is none
+      or larder.after(days + 1, @needs, islet.supplies).first_shortage == @shortage)
+    and every budget: bounds.Budget {
+      if @shortage is not none and budget.is_met(@needs, islet.supplies) { days >= budget.days }
+    }
+}
+
+// There's a request exactly when the islet is short before the ship, and it's for that day.
+spec fn Outlook.has_request_for(self, islet: Islet, ship: Int) -> Bool {
+  (@request is none) == larder.lasts(ship, @needs, islet.supplies)
+    and if @shortage is some(shortage) {
+      if shortage.day < ship { @request?.day == shortage.day } else { @request is none }
+    } else {
+      true
+    }
+}
+
+spec fn Outlook.has_accounts_for(self, islet: Islet, atoll: Atoll) -> Bool {
+  at_ship = larder.after(atoll.days_to_ship, @needs, islet.supplies)
+  @drinking_water == at_ship.drinking_water
+    and @cooking_water == at_ship.cooking_water
+    and accounts.lists_each_once(@accounts.map(row => row.item), islet.supplies)
+    and every row in @accounts {
+      row.is_true_of(islet, atoll.plan, at_ship)
+        and (row.item is not :water or row.used == @drinking_water + @cooking_water)
+    }
+}
+
 // The older estimate is given all that was counted on the islet, and knows of no transfers.
 fn simple_days(needs: Needs, stock: [Goods]) -> Size? {
   water = stock.sum(goods => goods.amount_of(:water))
@@ -35,9 +71,12 @@ fn simple_days(needs: Needs, stock: [Goods]) -> Size? {
 
 fn of_islet(atoll: Atoll, islet: Islet) -> Outlook {
   proved require islet.follows(atoll.plan)
+  claim if succeeds { result.name == islet.name }
+  claim if succeeds { result.has_estimate_for(islet, calendar_end(atoll)) }
+  claim if succeeds { result.has_request_for(islet, atoll.days_to_ship) }
+  claim if succeeds { result.has_accounts_for(islet, atoll) }
 
   needs = Legacy.daily_needs(islet.people)
-  calendar_end = time.days_between(atoll.date, last_date) + 1
   asked = request.to_last_until(
     atoll.days_to_ship, needs, islet.supplies, atoll.request_food,
   ) catch _ {
@@ -49,7 +88,7 @@ fn of_islet(atoll: Atoll, islet: Islet) -> Outlook {
     name: islet.name,
     needs,
     simple_days: simple_days(needs, islet.counted),
-    shortage: larder.shortage_before(calendar_end, needs, islet.supplies),
+    shortage: larder.shortage_before(calendar_end(atoll), needs, islet.supplies),
     request: asked,
     accounts: accounts.of_islet(islet, atoll.plan, at_ship),
     drinking_water: at_ship.drinking_water,

@@ -34,6 +34,12 @@ pub fn to_last_until(ship: Size, needs: Needs, stock: [Goods], food: Food) -> Re
   claim if succeeds { (result is none) == lasts_until(ship, needs, stock) }
   claim if succeeds and result is some(asked) { lasts_until(ship, needs, stock + asked.goods()) }
 
+  // It's needed from the first day that would be short.
+  claim if succeeds { larder.lasts(result?.day else ship, needs, stock) }
+  claim if succeeds and result is some(asked) {
+    asked.day < ship and not larder.lasts(asked.day + 1, needs, stock)
+  }
+
   shortage = try larder.shortage_before(ship, needs, stock)
   request = used_of_plenty(ship, needs, stock, shortage.day, food)
   if not lasts_until(ship, needs, stock + request.goods()) {

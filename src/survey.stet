@@ -12,6 +12,7 @@ pub type Atoll {
   pub readonly islets: List<Islet>,
   pub readonly plan: List<Transfer>,
 }
+  // Supplies on another islet are never counted, unless a planned transfer brings them.
   claim every islet in @islets { islet.follows(@plan) }
 
 pub data Islet {
@@ -22,7 +23,9 @@ pub data Islet {
 }
 
 pub spec fn Islet.follows(self, plan: [Transfer]) -> Bool {
-  transfers.adds_up(@supplies, @name, @counted, plan)
+  transfers.has_only_its_own(@supplies, @name, @counted, plan)
+    and transfers.keeps_its_promises(@supplies, @name, @counted, plan)
+    and transfers.adds_up(@supplies, @name, @counted, plan)
 }
 
 pub data Invalid { message: Text }

@@ -90,24 +90,35 @@ fn set_aside(edit stock: [Goods], promised: Goods) -> Bool {
   missing == 0
 }
 
+// The islet has nothing but its own goods and the transfers that are planned to it.
+pub spec fn has_only_its_own(
+  stock: [Goods],
+  islet: Str,
+  counted: [Goods],
+  plan: [Transfer],
+) -> Bool {
+  stock.size >= counted.size
+    and is_part_of(stock[..counted.size], counted)
+    and stock[counted.size..]
+      == plan.filter(transfer => transfer.to == islet).map(transfer => transfer.goods)
+}
+
+// The sender loses just what it has promised, so nothing is counted on two islets.
+pub spec fn keeps_its_promises(
+  stock: [Goods],
+  islet: Str,
+  counted: [Goods],
+  plan: [Transfer],
+) -> Bool {
+  stock.size >= counted.size and every batch: Batch {
+    total(stock[..counted.size], batch) == total(counted, batch) - promised_by(islet, plan, batch)
+  }
+}
+
 // Returns the islet's own stock, less all that it has promised, and then what it's to receive.
 pub fn supplies_of(islet: Str, counted: [Goods], plan: [Transfer]) -> List<Goods> {
-  // An islet gets nothing but its own goods and the transfers that are planned to it.
-  claim if succeeds {
-    result.size >= counted.size
-      and is_part_of(result[..counted.size], counted)
-      and result[counted.size..]
-        == plan.filter(transfer => transfer.to == islet).map(transfer => transfer.goods)
-  }
-
-  // The sender loses just what it has promised, so nothing is counted on two islets.
-  claim if succeeds {
-    every batch: Batch {
-      total(result[..counted.size], batch)
-        == total(counted, batch) - promised_by(islet, plan, batch)
-    }
-  }
-
+  claim if succeeds { has_only_its_own(result, islet, counted, plan) }
+  claim if succeeds { keeps_its_promises(result, islet, counted, plan) }
   claim if succeeds { adds_up(result, islet, counted, plan) }
   claim if fails {
     any batch: Batch { promised_by(islet, plan, batch) > total(counted, batch) }
