@@ -81,12 +81,7 @@ fn items_in(stock: [Goods]) -> List<Item> {
   claim lists_each_once(result, stock)
 
   var items: List<Item> = [:water, :fuel]
-  for at, goods in stock {
-    invariant every seen in stock[..at] { items.has(seen.batch.item) }
-    invariant every item: Item { items.count_of(item) <= 1 }
-
-    items.push_unique(goods.batch.item)
-  }
+  for goods in stock { items.push_unique(goods.batch.item) }
 
   items
 }
@@ -99,11 +94,7 @@ pub fn of_islet(islet: Islet, plan: [Transfer], closing: Larder) -> List<Account
 
   items = items_in(islet.supplies)
   var rows = List<Account>()
-  for at, item in items {
-    invariant rows.map(row => row.item) == items[..at]
-
-    rows.push(account(item, islet, plan, closing))
-  }
+  for item in items { rows.push(account(item, islet, plan, closing)) }
 
   rows
 }

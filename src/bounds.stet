@@ -68,6 +68,7 @@ pub proof fn the_bounds_meet_on_motu_iti() {
   claim Budget { days: 17, water: 24_000, fuel: 2200 }.is_met(motu_iti_needs, motu_iti_stock())
   claim not is_covered(18, motu_iti_needs, motu_iti_stock())
 
+  // After the breadfruit expires, the rice alone would have to cover 13 days.
   prove energy_during(motu_iti_stock(), 5, 18) == 540_000_000
 }
 

@@ -82,7 +82,6 @@ proof fn each_run_is_covered(larder: Larder, stock: [Goods]) {
         and (to - from) * larder.needs.kcal * 1000 <= energy_during(stock, from, to)
     }
   } by {
-    prove larder.has_supplied(from, to)
     a_run_uses_no_more_than_it_has(larder, stock, from, to)
   }
 }

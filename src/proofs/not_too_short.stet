@@ -95,7 +95,6 @@ proof fn cooking_is_in_proportion(
   if last >= 0 {
     cooking_is_in_proportion(before[..last], after[..last], day, energy, water, fuel)
     grams = after[last].used - before[last].used
-    prove after[last].goods == before[last].goods and grams >= 0
     (kcal, water_rate, fuel_rate): (Int, Int, Int) = match before[last].goods.batch.item {
       :food(food) => (food.kcal_per_kg, food.cooking_water, food.cooking_fuel)
       else => (0, 0, 0)
@@ -130,6 +129,8 @@ proof fn a_day_cooks_within(budget: Budget, morning: Larder, next: Larder) {
     water,
     fuel,
   )
+
+  // No more than one ration was eaten.
   prove water_to_cook(next.stock) - water_to_cook(morning.stock) <= water
   prove fuel_to_cook(next.stock) - fuel_to_cook(morning.stock) <= fuel
 }
@@ -169,16 +170,6 @@ proof fn a_day_keeps_to_rations(morning: Larder, next: Larder) {
   prove every i in 0..next.stock.size { next.saves_what_outlasts(next.stock[i]) } by {
     prove morning.saves_what_outlasts(morning.stock[i])
     if next.stock[i].goods.batch.use_by is some(last) and is_unfinished_own_food(next.stock[i]) {
-      prove if morning.day <= last {
-        cooking.has_more_to_eat(
-          morning.stock[i],
-          next.stock[i],
-          morning.day,
-          spare(:water, morning, next),
-          spare(:fuel, morning, next),
-        )
-      }
-
       part_of_a_meal(morning.stock, next.stock, morning.day, last + 1)
     }
   }
@@ -212,8 +203,10 @@ proof fn some_run_had_too_little(larder: Larder, stock: [Goods], budget: Budget,
     lot => is_unfinished_own_food(lot) and lot.goods.last_day() == first - 1
   )
   if first == 0 {
+    // Nothing was left to spoil, so the run is all the days so far.
     prove eaten_of_what_keeps(larder.stock, first) <= energy_eaten(larder.stock)
   } else if wasted is some(lot) {
+    // What outlasts the wasted food was untouched until the day `first`.
     prove larder.saves_what_outlasts(lot)
     prove eaten_of_what_keeps(larder.stock, first) <= (larder.day - first) * ration(larder.needs)
   } else {
@@ -231,21 +224,9 @@ proof fn a_day_has_water_and_fuel(budget: Budget, morning: Larder, next: Larder,
   claim used_of(next.stock, :fuel) <= next.day * budget.fuel
   claim could_cook_more(morning, next)
 
-  held = morning.stock.map(lot => lot.goods)
-  prove budget.is_met_on(morning.day, morning.needs, stock)
-  prove held.size == stock.size
-  prove every goods in held { budget.cooks(goods, morning.needs, stock.size) }
-  prove every i in 0..held.size {
-    budget.cooks(morning.stock[i].goods, morning.needs, stock.size)
-  } by {
-    prove held[i] == morning.stock[i].goods
-  }
-
   a_day_cooks_within(budget, morning, next)
   what_is_unused_is_at_hand(morning, stock, :water)
   what_is_unused_is_at_hand(morning, stock, :fuel)
-  prove spare(:water, morning, next) >= bounds.dregs(budget.water)
-  prove spare(:fuel, morning, next) >= bounds.dregs(budget.fuel)
 }
 
 proof fn a_day_keeps_to(budget: Budget, morning: Larder, next: Larder, stock: [Goods]) {
@@ -254,8 +235,6 @@ proof fn a_day_keeps_to(budget: Budget, morning: Larder, next: Larder, stock: [G
     and morning.day < budget.days
     and budget.is_met(morning.needs, stock)
   claim next.keeps_to(budget)
-
-  prove budget.is_met_on(morning.day, morning.needs, stock)
 
   a_day_has_water_and_fuel(budget, morning, next, stock)
   a_day_keeps_to_rations(morning, next)
