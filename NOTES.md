@@ -10,6 +10,8 @@
   comes first, and then food is cooked in expiry order. So another menu might last longer.
 - **Should a request be the very least that lasts?** Here it includes the water and fuel to cook what
   expires first, even if the islet could get by on ready food and let the rest spoil.
+- **Should a request be enough even if it's used early?** Here rule 7 holds if it's used from its
+  "Needed from" date. Used sooner, its fuel can cook food that takes more water.
 
 ## Rules that must always hold
 1. Opening stock always equals stock used, spoiled and left over.

@@ -41,6 +41,19 @@ test "an islet that's short asks for enough to cook what expires first" {
   expect lasts_until(10, one_person, stock + [goods(:water, 1000, arrives: 9)])
 }
 
+test "a request that's used before its day may not be enough" {
+  stock = [
+    goods(:water, 15_000),
+    goods(:food(rice), 5000, use_by: 4),
+    goods(:food(biscuits), 5000, use_by: 4),
+  ]
+  expect asked(stock) == (5, 25_000, 1000, 5000)
+
+  // With the fuel, people cook their own rice in the first five days, which takes 10 L more.
+  early = [goods(:water, 25_000), goods(:fuel, 1000), goods(:food(rice), 5000)]
+  expect larder.shortage_before(10, one_person, stock[..] + early)?.day == 8
+}
+
 test "a late transfer leaves just the gap to fill" {
   stock = [goods(:water, 6000), goods(:water, plenty, arrives: 5), goods(:food(biscuits), plenty)]
   expect asked(stock) == (2, 9000, 0, 0)
