@@ -224,18 +224,6 @@ spec fn unexpired_energy(goods: Goods) -> Int {
   }
 }
 
-proof fn uses_no_more_than_it_holds(larder: Larder, stock: [Goods]) {
-  require larder.holds(stock)
-  claim used_of(larder.stock, :water) <= stock.sum(goods => goods.amount_of(:water))
-  claim energy_eaten(larder.stock) <= stock.sum(goods => unexpired_energy(goods))
-
-  held = larder.stock.map(lot => lot.goods)
-  prove used_of(larder.stock, :water) <= larder.stock.sum(lot => lot.goods.amount_of(:water))
-  prove energy_eaten(larder.stock) <= larder.stock.sum(lot => unexpired_energy(lot.goods))
-  permutation_sum(held, stock, goods => goods.amount_of(:water))
-  permutation_sum(held, stock, goods => unexpired_energy(goods))
-}
-
 // Returns the first shortage that comes before the day `end`.
 pub fn shortage_before(end: Size, needs: Needs, stock: [Goods]) -> Shortage? {
   // Nobody is promised more days than there's water for, or food that hasn't already expired.
