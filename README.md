@@ -46,19 +46,51 @@ litres, with up to three decimal places.
 [NOTES.md](NOTES.md) has the open questions and the finer rules.
 
 ## What's proved
-- Each lot's opening stock always equals what's used, spoiled and left over.
+The proofs start from an islet's goods and the transfers, once they've been read, and from the needs
+that Python gives. They stop at each islet's figures, before those are sorted and printed. They
+don't show that the program never panics.
+
+**The accounts**
+- In every row, opening stock, less what's sent, plus what's received, equals what's used, spoiled
+  and left over. Each item that an islet has or is sent has just one row.
+- Spoiled is exactly what expired unused before the day of the ship. Left over is the rest of what
+  wasn't used, so none of it has expired.
 - The water used is exactly the water drunk plus the water for cooking, so none counts as both.
   The cooking water and the fuel used are enough for all the food that was eaten.
-- Nothing is used after its use-by day, or before it arrives.
-- A day becomes the first shortage exactly when people first get too little to drink or eat. No new
-  estimate is longer than the islet's water could cover, or its food that was in date at the count.
 - An islet's supplies are its own goods, less what it has promised, and the transfers planned to it.
-- An islet gets a request exactly when its new estimate falls short of the ship, unless the request
-  is refused as too large.
 
-That a request is enough is **checked on every run**, by making the estimate again with it.
+**Each day**
+- Nothing is used after its use-by day, or before it arrives.
+- No food is eaten while one that expires sooner is left at hand, unless the water or fuel that's
+  left that evening couldn't cook a gram of it.
+- People use no more than the day takes, but for rounding. They only go short when the water at hand
+  is gone, or there's no food at hand that they can cook.
+- Drinking water is named as the cause exactly when there's too little at hand. Otherwise food is,
+  exactly when all of it wouldn't fill the day.
 
-The rest is **only tested**: that food is eaten in expiry order and the estimate is exactly the
-right day (both against a slow model), the cause named for a shortage, that a request isn't
-excessive, reading the file, passing each islet's figures to the proved code, adding lots up into
-accounts, the printed report and the Python module.
+**The new estimate**
+- It's exactly the first of those days on which people get too little to drink or eat.
+- It isn't too long. Any run of its days has enough drinking water and food in just the goods that
+  have arrived and are in date during that run. So food that expires next week can't count for a
+  month, nor a transfer for the days before it arrives.
+- It isn't too short. An islet gets at least as many days as its food could fill, each lot by its
+  use-by day, if it has the water to drink, and the water and fuel for its hardest food to cook, on
+  all those days. This bound allows for rounding. It leaves out transferred food that expires along
+  the way, and water and fuel that do. [src/bounds.stet](src/bounds.stet) has both bounds, and shows
+  that they leave Motu Iti no answer but 17 days.
+- An islet gets a request exactly when it wouldn't last until the ship, and it's for the day of the
+  first shortage. That leaves out a request that's refused as too large.
+
+## What's checked on every run
+- A request is enough, if it's used from its date. The estimate is made again with it.
+- Python gives an islet where anyone lives some need of food and water.
+
+## What's only tested
+- Reading the file, which files and requests are refused, and printing. For drawn files with
+  transfers, the printed estimates, date, cause, verdict, request and account rows are compared with
+  a slow model's.
+- The choice between cooking water and cooking fuel as the cause, and the order in which water,
+  fuel, and foods with the same date are used. Both are compared with that model.
+- That a request isn't excessive. With a litre or a kilogram less of anything, people go short or
+  can't cook in expiry order. With one kind of food, they always go short.
+- The Python module, and so the needs and the old estimate.
