@@ -1,6 +1,5 @@
 // Compares the estimate and the request with a slow model, which eats one gram at a time and shares
 // no code with them. The numbers are small, so that goods often run out, expire and tie.
-import arrays
 import ./fixtures
 import ./larder { Lack, Shortage }
 import ./request { Request }
@@ -90,15 +89,17 @@ pub fn plenty_of(items: [Item], day: Int) -> List<Goods> {
   items.map(item => fixtures.goods(item, 1_000_000_000, arrives: day))
 }
 
+fn is_fed_with(gift: [Item], stock: [Goods], missing: Int, day: Int) -> Bool {
+  var with_gift = stock + plenty_of(gift, day)
+  eat(edit with_gift, missing, day) == 0
+}
+
 // Finds out what hungry people lack, by giving them more water, more fuel or both.
 fn cause_of_hunger(stock: [Goods], missing: Int, day: Int) -> Lack {
-  gifts: [List<Item>; 3] = [[:water], [:fuel], [:water, :fuel]]
-  [water_helps, fuel_helps, both_help] = arrays.map(gifts, gift => {
-    var with_gift = stock + plenty_of(gift, day)
-    eat(edit with_gift, missing, day) == 0
-  })
+  if not is_fed_with([:water, :fuel], stock, missing, day) { return :food }
 
-  if not both_help { return :food }
+  water_helps = is_fed_with([:water], stock, missing, day)
+  fuel_helps = is_fed_with([:fuel], stock, missing, day)
   if water_helps and not fuel_helps { return :cooking_water }
   if fuel_helps and not water_helps { return :cooking_fuel }
   for i in by_expiry(stock) {
