@@ -34,6 +34,10 @@ test "supplies have to last until the morning of the ship" {
   expect first_row(one_islet(1, 9)) == "Fale 9 9 2027-01-17, drinking water NO, 1 day early"
 }
 
+test "a thousand days are written with a comma" {
+  expect first_row(one_islet(1, 1000)) == "Fale 1,000 1,000 2029-10-04, drinking water yes"
+}
+
 test "an islet where nobody lives has no estimate" {
   expect first_row(one_islet(0, 10)) == "Fale - - nobody lives here yes"
 }

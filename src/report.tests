@@ -69,7 +69,7 @@ fn expected_of(count: Count, place: Place) -> Expected {
 }
 
 fn expected_of_shortage(count: Count, place: Place, days: Int, lack: Lack) -> Expected {
-  simple = old_days(count.stock_on(place), needs_of(count, place))
+  simple = old_days(count.stock_on(place), needs_of(count, place)).with_commas()
   row = "{place.name} {simple} {days} {date_on(days)}, {lack.name.replace("_", " ")}"
   early = count.ship - days
   if early <= 0 { return Expected { days, estimate: "{row} yes" } }
