@@ -54,6 +54,18 @@ test "a request that's used before its day may not be enough" {
   expect larder.shortage_before(10, one_person, stock[..] + early)?.day == 8
 }
 
+test "requested rice that expires before the islet's biscuits has the water to be cooked first" {
+  stock = [goods(:food(biscuits), 5000, use_by: 700), goods(:water, plenty, arrives: 5)]
+  some((_, water, fuel, grams)) = asked(stock) else panic("it has nothing to drink")
+  delivered = [goods(:water, water), goods(:fuel, fuel), goods(:food(rice), grams, use_by: 265)]
+  expect larder.shortage_before(10, one_person, stock[..] + delivered) == none
+  expect (water, fuel, grams) == (25_000, 1000, 5000)
+}
+
+test "so has the rice that rounds a request up to a kilogram" {
+  expect asked([goods(:food(biscuits), 5500, use_by: 700)]) == (0, 40_000, 1000, 5000)
+}
+
 test "a late transfer leaves just the gap to fill" {
   stock = [goods(:water, 6000), goods(:water, plenty, arrives: 5), goods(:food(biscuits), plenty)]
   expect asked(stock) == (2, 9000, 0, 0)
