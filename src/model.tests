@@ -172,6 +172,38 @@ test "with the request, the model lasts until the ship" (
   if asked is some(extra) { expect follow(ship, needs, stock + extra.goods()).0 is none }
 }
 
+// Returns the request as it might really come, with a date on everything.
+pub fn delivered(asked: Request, use_by: Int?) -> List<Goods> {
+  [(Item.water, asked.water), (Item.fuel, asked.fuel), (Item.food(asked.food), asked.grams)].map(
+    ((item, amount)) => fixtures.goods(item, amount, use_by, asked.day)
+  )
+}
+
+// These run from the eve of the ship to beyond any drawn date.
+pub fn dates_that_keep(ship: Int) -> List<Int?> {
+  var dates: List<Int?> = [none]
+  for day in ship - 1..=12 { dates.push(day) }
+
+  dates
+}
+
+test "a request is enough whatever its use-by date, if it keeps until the ship" (
+  lines: List<Line>,
+  ready_grams: u8,
+  kcal: Small,
+  ship: Small,
+  kind: Kind,
+) {
+  // The amounts are larger here, or rounding up to a litre would hide most shortfalls.
+  tins = Line { what: :food(:ready), amount: ready_grams, use_by: 12, arrives: none }
+  stock = (lines + [tins]).map(line => Goods { ..line.goods(), amount: Int(line.amount) * 10 })
+  needs = Needs { kcal: kcal * 200, drinking_ml: 900 }
+  asked = request.to_last_until(ship, needs, stock, kind.food()) else return
+  for use_by in dates_that_keep(ship) {
+    expect follow(ship, needs, stock + delivered(asked, use_by)).0 is none
+  }
+}
+
 // Drawn stock is seldom short of water and fuel at once, so this tries every small kitchen.
 test "the cause matches the model when water and fuel both run low" {
   water = each(0, 2, 9, 99)
