@@ -34,8 +34,8 @@
 - An islet can only send what was counted on it. Enter a relay as one transfer, from end to end.
 - The accounts assume that people go on using what there is after a shortage. A transfer that's
   still on its way when the ship comes is in the receiver's account, as left over or spoiled.
-- Requested food is taken to keep until the ship. A request lets the islet cook in expiry order, so
-  a smaller one might do with another menu.
+- Requested food is taken to keep until the ship, and the request is enough whatever its use-by date
+  is beyond that. It lets the islet cook in expiry order, so a smaller one might do with another menu.
 - An islet where nobody lives has no estimate, but can hold and send stock.
 - Names have to match exactly. A mistake in the file, even an unknown field, stops the whole report.
 - To keep the arithmetic exact, the file may have up to a million people in each age group on an

@@ -25,7 +25,7 @@ Building needs Python 3.11 and a C compiler. Keep the folder main.foreign beside
 
 Each islet's account of stock used, spoiled and left over follows, as in
 [examples/atoll.txt](examples/atoll.txt). A request is in whole litres and kilograms. It has to be
-there on the morning that it's needed from, and not be used before then.
+there on the morning that it's needed from, not be used before then, and keep until the ship.
 
 The exit code is 0 for any report, 1 for a mistake in the file, 2 if it can't be read and 3 if
 output was lost.
@@ -82,7 +82,9 @@ don't show that the program never panics.
   first shortage. That leaves out a request that's refused as too large.
 
 ## What's checked on every run
-- A request is enough, if it's used from its date. The estimate is made again with it.
+- A request is enough, if it's used from its date and keeps until the ship. The estimate is made
+  again with it, once for each place that its food could have in the expiry order. That those runs
+  stand for every use-by date is only tested.
 - Python gives an islet where anyone lives some need of food and water.
 
 ## What's only tested
@@ -91,6 +93,7 @@ don't show that the program never panics.
   a slow model's.
 - The choice between cooking water and cooking fuel as the cause, and the order in which water,
   fuel, and foods with the same date are used. Both are compared with that model.
-- That a request isn't excessive. With a litre or a kilogram less of anything, people go short or
-  can't cook in expiry order. With one kind of food, they always go short.
+- That a request isn't excessive. With a litre or a kilogram less of anything, there's a use-by date
+  for it with which people go short or can't cook in expiry order. With one kind of food, they go
+  short.
 - The Python module, and so the needs and the old estimate.

@@ -269,9 +269,12 @@ test "with any less than the request, people go short or can't cook in expiry or
   needs = Needs { kcal: kcal * each(3, 40), drinking_ml: 9 }
   asked = request.to_last_until(ship, needs, stock, kind.food()) else return
   for less in smaller_requests(asked) {
-    expect follow(ship, needs, stock + less.goods()).0 is not none
-      or (less.grams == asked.grams
-        and menu(ship, needs, stock + less.goods()) != menu(ship, needs, stock + asked.goods()))
+    expect dates_that_keep(ship).any(use_by => {
+      with_less = stock + delivered(less, use_by)
+      follow(ship, needs, with_less).0 is not none
+        or (less.grams == asked.grams
+          and menu(ship, needs, with_less) != menu(ship, needs, stock + delivered(asked, use_by)))
+    })
   }
 }
 
@@ -289,6 +292,7 @@ test "with one kind of food, any less than the request leaves people short" (
   needs = Needs { kcal: kcal * 40, drinking_ml }
   asked = request.to_last_until(ship, needs, stock, kind.food()) else return
   for less in smaller_requests(asked) {
-    expect follow(ship, needs, stock + less.goods()).0 is not none
+    expect dates_that_keep(ship)
+      .any(use_by => follow(ship, needs, stock + delivered(less, use_by)).0 is not none)
   }
 }

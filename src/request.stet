@@ -8,9 +8,9 @@ pub data Request { day: Day, water: Amount, fuel: Amount, food: Food, grams: Amo
 // It would take more than `max_amount` of something.
 pub data TooLarge {}
 
-pub fn Request.goods(self) -> List<Goods> {
+pub fn Request.goods(self, use_by: Day? = none) -> List<Goods> {
   [(Item.water, @water), (Item.fuel, @fuel), (Item.food(@food), @grams)].map(
-    ((item, amount)) => Goods { batch: Batch { item, use_by: none }, amount, arrives: @day }
+    ((item, amount)) => Goods { batch: Batch { item, use_by }, amount, arrives: @day }
   )
 }
 
@@ -18,14 +18,32 @@ pub fn lasts_until(ship: Size, needs: Needs, stock: [Goods]) -> Bool {
   larder.shortage_before(ship, needs, stock) is none
 }
 
-// Offers the islet all it could want from this day on, and sees how much of that it uses. Its own
+// Offers the islet all it could want beyond the request, and adds what it uses of that. Its other
 // goods are used first, since the offered ones don't expire and are listed last.
-fn used_of_plenty(ship: Size, needs: Needs, stock: [Goods], day: Day, food: Food) -> Request {
-  plenty = Request { day, water: max_amount, fuel: max_amount, food, grams: max_amount }
-  at_ship = larder.on_morning_of(ship, needs, stock + plenty.goods())
+fn Request.topped_up(self, ship: Size, needs: Needs, stock: [Goods], use_by: Day?) -> Request {
+  plenty = Request { ..self, water: max_amount, fuel: max_amount, grams: max_amount }
+  at_ship = larder.on_morning_of(ship, needs, stock + @goods(use_by) + plenty.goods())
   [water, fuel, grams] = at_ship.stock.last_items(3).map(lot => lot.used.round_up(1000))
     else panic("the three offered lots are the last")
-  Request { day, water, fuel, food, grams }
+  if water + fuel + grams == 0 { panic("an islet that's short uses some of an offer") }
+
+  more = Request { ..self, water: @water + water, fuel: @fuel + fuel, grams: @grams + grams }
+  if [more.water, more.fuel, more.grams].any(amount => amount > max_amount) { fail TooLarge {} }
+  more
+}
+
+// The date on the requested food decides when it's cooked, and so what water and fuel it takes.
+// This returns a date for each place that it could have in the expiry order.
+fn dates_to_try(ship: Size, stock: [Goods]) -> List<Day?> {
+  var dates: List<Day?> = [none, ship - 1]
+  for goods in stock {
+    if goods.batch.item is :food(_) and goods.batch.use_by is some(last) and last >= ship {
+      dates.push_unique(last)
+    }
+  }
+
+  // They're sorted so that the request doesn't depend on the order of the file's lines.
+  dates.sorted_by(date => date else Int.min_value())
 }
 
 // Returns the whole litres, and kilograms of `food`, that the islet needs from its first shortage.
@@ -33,6 +51,9 @@ pub fn to_last_until(ship: Size, needs: Needs, stock: [Goods], food: Food) -> Re
   // An islet is told to ask for something exactly when it wouldn't last, and that's then enough.
   claim if succeeds { (result is none) == lasts_until(ship, needs, stock) }
   claim if succeeds and result is some(asked) { lasts_until(ship, needs, stock + asked.goods()) }
+  claim if succeeds and result is some(asked) {
+    every date in dates_to_try(ship, stock) { lasts_until(ship, needs, stock + asked.goods(date)) }
+  }
 
   // It's needed from the first day that would be short.
   claim if succeeds { larder.lasts(result?.day else ship, needs, stock) }
@@ -41,12 +62,11 @@ pub fn to_last_until(ship: Size, needs: Needs, stock: [Goods], food: Food) -> Re
   }
 
   shortage = try larder.shortage_before(ship, needs, stock)
-  request = used_of_plenty(ship, needs, stock, shortage.day, food)
-  if not lasts_until(ship, needs, stock + request.goods()) {
-    // Anything that's left of an offer is too little to cook a gram with, so it rounds away.
-    if [request.water, request.fuel, request.grams].has(max_amount) { fail TooLarge {} }
-    panic("what was used of an ample offer is enough")
+  dates = dates_to_try(ship, stock)
+  var request = Request { day: shortage.day, water: 0, fuel: 0, food, grams: 0 }
+  loop {
+    short = dates.find_where(date => not lasts_until(ship, needs, stock + request.goods(date)))
+      else return request
+    request = request.topped_up(ship, needs, stock, dates[short])
   }
-
-  request
 }
