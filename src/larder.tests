@@ -48,6 +48,16 @@ test "a scrap of food that can't be cooked doesn't hide what's really short" {
   expect shortage_of([to_drink, goods(soaked, 1), goods(roasted, plenty)]) == (0, :cooking_fuel)
 }
 
+test "water that only ran out for want of fuel isn't named, nor the reverse" {
+  milk = supplies.Food { ..rice, cooking_water: 7500, cooking_fuel: 0 }
+  taro = supplies.Food { ..rice, cooking_water: 0, cooking_fuel: 500 }
+  first = goods(:food(rice), plenty, use_by: 50)
+  grams = each(500, plenty)
+  expect shortage_of([goods(:water, 5000), first, goods(:food(milk), grams)]) == (0, :cooking_fuel)
+  expect shortage_of([goods(:water, 3000), goods(:fuel, 100), first, goods(:food(taro), grams)])
+    == (0, :cooking_water)
+}
+
 test "goods that arrive after a gap don't extend the estimate" {
   stock = [goods(:water, 6000), goods(:food(biscuits), plenty)]
   expect shortage_of(stock + [goods(:water, 6000, arrives: 2)]) == (4, :drinking_water)
