@@ -27,7 +27,8 @@
   The new estimate runs on past the ship and ignores its cargo. It stops at the end of 9999.
 - If several things are short on one day, drinking water is named first. Cooking water or fuel is
   only named if there's enough food to fill the day, were it cooked. If more of just one of them
-  would fill the day, that one is named. Otherwise it's what the first uncooked food lacks.
+  that morning would fill the day, that one is named. Otherwise it's what the first uncooked food
+  lacked when its turn came, and water if it lacked both.
 - Lots with the same use-by date are used in the file's order, with an islet's own before transfers.
 - Portions are rounded up to a gram, and the water and fuel for each to a millilitre.
 - The old estimate gets all that was counted on the islet, expired or not, and no transfers.

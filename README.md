@@ -92,7 +92,8 @@ don't show that the program never panics.
   transfers, the printed estimates, date, cause, verdict, request and account rows are compared with
   a slow model's.
 - The choice between cooking water and cooking fuel as the cause, and the order in which water,
-  fuel, and foods with the same date are used. Both are compared with that model.
+  fuel, and foods with the same date are used. Both are compared with that model. The one that's
+  named is also in the request, and fills the day if the other would.
 - That a request isn't excessive. With a litre or a kilogram less of anything, there's a use-by date
   for it with which people go short or can't cook in expiry order. With one kind of food, they go
   short.

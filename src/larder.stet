@@ -3,6 +3,7 @@ part proofs/not_too_long, proofs/not_too_short
 
 import ./bounds { Budget, dependable_energy, is_covered, ration }
 import ./cooking { Energy }
+import ./kitchen { Kitchen }
 import ./lots { Lot, energy_eaten, fuel_to_cook, used_of, used_only_in_date, water_to_cook }
 import ./supplies { Amount, Day, Goods, Item, Needs, energy_during, total_during }
 
@@ -55,35 +56,19 @@ pub fn Larder.new(needs: Needs, stock: [Goods]) -> Larder {
   Larder { needs, stock: sorted }
 }
 
-fn could_cook(stock: [Lot], day: Day, need: Energy, water: Amount, fuel: Amount) -> Bool {
-  var trial = copy stock
-  cooking.eat(edit trial, day, need, water, fuel).missing == 0
-}
-
-// Says why people are still hungry, given the stock that's left after they've eaten all they could.
-fn cause_of_hunger(stock: [Lot], day: Day, missing: Energy) -> Lack {
+// Says why people are still hungry, after they've eaten all they could.
+fn cause_of_hunger(before: Kitchen, leftovers: [Lot], missing: Energy) -> Lack {
   claim result is not :drinking_water
-  claim (result is :food) == (lots.energy_at_hand(stock, day) < missing)
+  claim (result is :food) == (lots.energy_at_hand(leftovers, before.day) < missing)
 
-  var uncooked = 0, first_lacks_water = false
-  water = lots.usable(stock, :water, day)
-  fuel = lots.usable(stock, :fuel, day)
-  for lot in stock {
-    :food(food) = lot.goods.batch.item else continue
-    if lot.usable(day) == 0 { continue }
-    if uncooked == 0 {
-      first_lacks_water = food.cooking_water.ceil_div(1000) > water
-    }
-
-    uncooked += lot.usable(day) * food.kcal_per_kg
-  }
+  uncooked = leftovers.sum(lot => if lot.goods.batch.item is :food(food) {
+    lot.usable(before.day) * food.kcal_per_kg
+  } else {
+    0
+  })
 
   if uncooked < missing { return :food }
-
-  water_helps = could_cook(stock, day, missing, Int.max_value(), fuel)
-  fuel_helps = could_cook(stock, day, missing, water, Int.max_value())
-  lacks_water = if water_helps == fuel_helps { first_lacks_water } else { water_helps }
-  if lacks_water { :cooking_water } else { :cooking_fuel }
+  if before.lacks_water() { :cooking_water } else { :cooking_fuel }
 }
 
 // Returns how much of what was at hand in the morning wasn't used that day.
@@ -165,16 +150,22 @@ fn Larder.live_a_day(edit self) {
   drunk = lots.draw(edit @stock, :water, @needs.drinking_ml, @day)
   water = lots.usable(@stock, :water, @day)
   fuel = lots.usable(@stock, :fuel, @day)
+  before_meal = @stock.map(lot => lot.left)  // Copying whole lots each day would be slow.
   meal = cooking.eat(edit @stock, @day, @needs.kcal * 1000, water, fuel)
   @drinking_water += drunk
   @cooking_water += lots.draw(edit @stock, :water, meal.water, @day)
   _ = lots.draw(edit @stock, :fuel, meal.fuel, @day)
+  prove meal.missing
+    == max(@needs.kcal * 1000 - (energy_eaten(@stock) - energy_eaten(old @stock)), 0)
 
   if @first_shortage is none {
     if drunk < @needs.drinking_ml {
       @first_shortage = Shortage { day: @day, lack: :drinking_water }
     } else if meal.missing > 0 {
-      @first_shortage = Shortage { day: @day, lack: cause_of_hunger(@stock, @day, meal.missing) }
+      stock = List.filled_by(@stock.size, i => Goods { ..@stock[i].goods, amount: before_meal[i] })
+      before = Kitchen { stock, day: @day, need: @needs.kcal * 1000, water, fuel }
+      lack = cause_of_hunger(before, @stock, meal.missing)
+      @first_shortage = Shortage { day: @day, lack }
     }
   }
 

@@ -61,18 +61,26 @@ fn pour(edit stock: [Goods], item: Item, ml: Int, day: Int) -> Bool {
   poured == ml
 }
 
-// Eats a gram at a time, and returns the energy that's still missing, in thousandths of a kcal.
-fn eat(edit stock: [Goods], wanted: Int, day: Int) -> Int {
+// Eats a gram at a time. Returns whether people were fed, and what first stopped a gram's cooking.
+fn eat(edit stock: [Goods], wanted: Int, day: Int) -> (Bool, Lack?) {
   var energy = 0
+  var first_lack: Lack? = none
   for i in by_expiry(stock) {
     :food(food) = copy stock[i].batch.item else continue
     water = at_hand(stock, :water, day)
     fuel = at_hand(stock, :fuel, day)
     var grams = 0
-    while energy < wanted
-        and is_at_hand(stock[i], day)
-        and (grams + 1) * food.cooking_water <= water * 1000
-        and (grams + 1) * food.cooking_fuel <= fuel * 1000 {
+    while energy < wanted and is_at_hand(stock[i], day) {
+      has_water = (grams + 1) * food.cooking_water <= water * 1000
+      has_fuel = (grams + 1) * food.cooking_fuel <= fuel * 1000
+      if not has_water or not has_fuel {
+        if first_lack is none {
+          first_lack = if has_water { Lack.cooking_fuel } else { Lack.cooking_water }
+        }
+
+        break
+      }
+
       stock[i].amount -= 1
       grams += 1
       energy += food.kcal_per_kg
@@ -82,42 +90,34 @@ fn eat(edit stock: [Goods], wanted: Int, day: Int) -> Int {
     _ = pour(edit stock, :fuel, (grams * food.cooking_fuel + 999) / 1000, day)
   }
 
-  max(wanted - energy, 0)
+  (energy >= wanted, first_lack)
 }
 
 pub fn plenty_of(items: [Item], day: Int) -> List<Goods> {
   items.map(item => fixtures.goods(item, 1_000_000_000, arrives: day))
 }
 
-fn is_fed_with(gift: [Item], stock: [Goods], missing: Int, day: Int) -> Bool {
+fn is_fed_with(gift: [Item], stock: [Goods], wanted: Int, day: Int) -> Bool {
   var with_gift = stock + plenty_of(gift, day)
-  eat(edit with_gift, missing, day) == 0
+  eat(edit with_gift, wanted, day).0
 }
 
-// Finds out what hungry people lack, by giving them more water, more fuel or both.
-fn cause_of_hunger(stock: [Goods], missing: Int, day: Int) -> Lack {
-  if not is_fed_with([:water, :fuel], stock, missing, day) { return :food }
-
-  water_helps = is_fed_with([:water], stock, missing, day)
-  fuel_helps = is_fed_with([:fuel], stock, missing, day)
-  if water_helps and not fuel_helps { return :cooking_water }
-  if fuel_helps and not water_helps { return :cooking_fuel }
-  for i in by_expiry(stock) {
-    if stock[i].batch.item is :food(food) and is_at_hand(stock[i], day) {
-      has_water = food.cooking_water <= at_hand(stock, :water, day) * 1000
-      return if has_water { :cooking_fuel } else { :cooking_water }
-    }
-  }
-
-  panic("some food was left uncooked")
-}
-
-// Returns what people lacked, if they didn't all have enough.
+// Returns what people lacked, if they didn't all have enough. If they're hungry, it finds out why
+// by starting their meal again with more water, more fuel or both.
 pub fn live(edit stock: [Goods], needs: Needs, day: Int) -> Lack? {
   has_drunk = pour(edit stock, :water, needs.drinking_ml, day)
-  missing = eat(edit stock, needs.kcal * 1000, day)
+  before_meal = copy stock
+  wanted = needs.kcal * 1000
+  (is_fed, first_lack) = eat(edit stock, wanted, day)
   if not has_drunk { return :drinking_water }
-  if missing > 0 { cause_of_hunger(stock, missing, day) } else { none }
+  if is_fed { return none }
+  if not is_fed_with([:water, :fuel], before_meal, wanted, day) { return :food }
+
+  water_helps = is_fed_with([:water], before_meal, wanted, day)
+  fuel_helps = is_fed_with([:fuel], before_meal, wanted, day)
+  if water_helps and not fuel_helps { return :cooking_water }
+  if fuel_helps and not water_helps { return :cooking_fuel }
+  first_lack else panic("some food was left uncooked")
 }
 
 // Returns the first shortage, and what's never used of each of the goods.
@@ -208,7 +208,7 @@ test "a request is enough whatever its use-by date, if it keeps until the ship" 
 fn small_kitchens() -> List<List<Goods>> {
   foods = Kind.all.flat_map(kind => [1, 30].map(grams => fixtures.goods(:food(kind.food()), grams)))
   var kitchens = List<List<Goods>>()
-  for water in [0, 2, 9, 10, 99] {
+  for water in [0, 2, 6, 9, 10, 99] {
     for fuel in [0, 1, 4, 99] {
       for first in foods {
         for second in foods {
