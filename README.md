@@ -47,8 +47,8 @@ litres, with up to three decimal places.
 
 ## What's proved
 The proofs start from an islet's goods and the transfers, once they've been read, and from the needs
-that Python gives. They stop at each islet's figures, before those are sorted and printed. They
-don't show that the program never panics.
+that Python gives for its people. They stop at each islet's figures, before those are sorted and
+printed. They don't show that the program never panics, or that it finishes.
 
 **The accounts**
 - In every row, opening stock, less what's sent, plus what's received, equals what's used, spoiled
@@ -58,6 +58,7 @@ don't show that the program never panics.
 - The water used is exactly the water drunk plus the water for cooking, so none counts as both.
   The cooking water and the fuel used are enough for all the food that was eaten.
 - An islet's supplies are its own goods, less what it has promised, and the transfers planned to it.
+  That each transfer has just one real sender and receiver is only tested.
 
 **Each day**
 - Nothing is used after its use-by day, or before it arrives.
@@ -69,7 +70,8 @@ don't show that the program never panics.
   exactly when all of it wouldn't fill the day.
 
 **The new estimate**
-- It's exactly the first of those days on which people get too little to drink or eat.
+- It's exactly the first of those days on which people get too little to drink or eat. The search
+  for it runs at least to the ship. That it goes on to the end of 9999 is only tested.
 - It isn't too long. Any run of its days has enough drinking water and food in just the goods that
   have arrived and are in date during that run. So food that expires next week can't count for a
   month, nor a transfer for the days before it arrives.

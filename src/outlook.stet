@@ -1,5 +1,5 @@
 // Makes both estimates for each islet.
-import time { Date }
+import time
 import ./accounts { Account }
 import ./bounds
 import ./larder { Shortage }
@@ -21,9 +21,12 @@ pub data Outlook {
   cooking_water: Amount,
 }
 
-const last_date = Date { year: 9999, month: 12, day: 31 }
+fn calendar_end(atoll: Atoll) -> Size {
+  // The search for a shortage never gives up before the ship.
+  claim result > atoll.days_to_ship
 
-fn calendar_end(atoll: Atoll) -> Size { time.days_between(atoll.date, last_date) + 1 }
+  time.days_between(atoll.date, survey.last_date) + 1
+}
 
 // The estimate is the first short day with this islet's supplies, and is within their bounds.
 spec fn Outlook.has_estimate_for(self, islet: Islet, end: Int) -> Bool {
@@ -43,7 +46,7 @@ spec fn Outlook.has_request_for(self, islet: Islet, ship: Int) -> Bool {
     and if @shortage is some(shortage) {
       if shortage.day < ship { @request?.day == shortage.day } else { @request is none }
     } else {
-      true
+      @request is none
     }
 }
 
@@ -72,8 +75,16 @@ fn simple_days(needs: Needs, stock: [Goods]) -> Size? {
 fn of_islet(atoll: Atoll, islet: Islet) -> Outlook {
   proved require islet.follows(atoll.plan)
   claim if succeeds { result.name == islet.name }
+  claim if succeeds { Legacy.daily_needs(islet.people) returned result.needs }
   claim if succeeds { result.has_estimate_for(islet, calendar_end(atoll)) }
   claim if succeeds { result.has_request_for(islet, atoll.days_to_ship) }
+  claim if succeeds and result.request is some(asked) {
+    asked.food == atoll.request_food
+      and every date in request.dates_to_try(atoll.days_to_ship, islet.supplies) {
+        asked.is_enough(atoll.days_to_ship, result.needs, islet.supplies, date)
+      }
+  }
+
   claim if succeeds { result.has_accounts_for(islet, atoll) }
 
   needs = Legacy.daily_needs(islet.people)

@@ -18,6 +18,10 @@ pub fn lasts_until(ship: Size, needs: Needs, stock: [Goods]) -> Bool {
   larder.shortage_before(ship, needs, stock) is none
 }
 
+pub fn Request.is_enough(self, ship: Size, needs: Needs, stock: [Goods], use_by: Day?) -> Bool {
+  lasts_until(ship, needs, stock + @goods(use_by))
+}
+
 // Offers the islet all it could want beyond the request, and adds what it uses of that. Its other
 // goods are used first, since the offered ones don't expire and are listed last.
 fn Request.topped_up(self, ship: Size, needs: Needs, stock: [Goods], use_by: Day?) -> Request {
@@ -34,7 +38,7 @@ fn Request.topped_up(self, ship: Size, needs: Needs, stock: [Goods], use_by: Day
 
 // The date on the requested food decides when it's cooked, and so what water and fuel it takes.
 // This returns a date for each place that it could have in the expiry order.
-fn dates_to_try(ship: Size, stock: [Goods]) -> List<Day?> {
+pub fn dates_to_try(ship: Size, stock: [Goods]) -> List<Day?> {
   var dates: List<Day?> = [none, ship - 1]
   for goods in stock {
     if goods.batch.item is :food(_) and goods.batch.use_by is some(last) and last >= ship {
@@ -52,10 +56,11 @@ pub fn to_last_until(ship: Size, needs: Needs, stock: [Goods], food: Food) -> Re
   claim if succeeds { (result is none) == lasts_until(ship, needs, stock) }
   claim if succeeds and result is some(asked) { lasts_until(ship, needs, stock + asked.goods()) }
   claim if succeeds and result is some(asked) {
-    every date in dates_to_try(ship, stock) { lasts_until(ship, needs, stock + asked.goods(date)) }
+    every date in dates_to_try(ship, stock) { asked.is_enough(ship, needs, stock, date) }
   }
 
-  // It's needed from the first day that would be short.
+  // It's for the given food, and is needed from the first day that would be short.
+  claim if succeeds and result is some(asked) { asked.food == food }
   claim if succeeds { larder.lasts(result?.day else ship, needs, stock) }
   claim if succeeds and result is some(asked) {
     asked.day < ship and not larder.lasts(asked.day + 1, needs, stock)
@@ -65,8 +70,8 @@ pub fn to_last_until(ship: Size, needs: Needs, stock: [Goods], food: Food) -> Re
   dates = dates_to_try(ship, stock)
   var request = Request { day: shortage.day, water: 0, fuel: 0, food, grams: 0 }
   loop {
-    short = dates.find_where(date => not lasts_until(ship, needs, stock + request.goods(date)))
-      else return request
+    short =
+      dates.find_where(date => not request.is_enough(ship, needs, stock, date)) else return request
     request = request.topped_up(ship, needs, stock, dates[short])
   }
 }

@@ -5,6 +5,8 @@ import ./legacy { HeadCount, People }
 import ./supplies { Batch, Food, Goods, Item, KcalPerKg, max_amount }
 import ./transfers { Transfer }
 
+pub const last_date = Date { year: 9999, month: 12, day: 31 }
+
 pub type Atoll {
   pub readonly date: Date,
   pub readonly days_to_ship: Size,
@@ -14,6 +16,7 @@ pub type Atoll {
 }
   // Supplies on another islet are never counted, unless a planned transfer brings them.
   claim every islet in @islets { islet.follows(@plan) }
+  claim @days_to_ship <= time.days_between(@date, last_date)
 
 pub data Islet {
   name: Text,
