@@ -35,6 +35,16 @@ test "without fuel, only ready food counts" {
   expect shortage_of(stock + [goods(:food(biscuits), 3000)]) == (5, :cooking_fuel)
 }
 
+test "fuel can shorten the estimate, by cooking food that takes the drinking water" {
+  stock = [
+    goods(:water, 30_000),
+    goods(:food(rice), plenty, use_by: 50),
+    goods(:food(biscuits), plenty),
+  ]
+  expect shortage_of(stock) == (10, :drinking_water)
+  expect shortage_of(stock + [goods(:fuel, plenty)]) == (6, :drinking_water)
+}
+
 test "if fuel wouldn't fill the day, it's food that's short" {
   expect shortage_of([goods(:water, plenty), goods(:food(rice), 999)]) == (0, :food)
   expect shortage_of([goods(:water, plenty), goods(:food(rice), 1000)]) == (0, :cooking_fuel)
