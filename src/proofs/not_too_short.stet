@@ -226,7 +226,7 @@ proof fn a_day_has_water_and_fuel(budget: Budget, morning: Larder, next: Larder,
 
   a_day_cooks_within(budget, morning, next)
   what_is_unused_is_at_hand(morning, stock, :water)
-  what_is_unused_is_at_hand(morning, stock, :fuel)
+  what_is_unused_is_at_hand(morning, stock, :fuel)  // Fuel lasts for the same reason as water.
 }
 
 proof fn a_day_keeps_to(budget: Budget, morning: Larder, next: Larder, stock: [Goods]) {
