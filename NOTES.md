@@ -1,25 +1,12 @@
 # Notes
 
 ## Open questions
-- **Are the daily needs right for this atoll?** The spec gives no figures, so those in
-  legacy/atoll_supply.py are placeholders for the coordinator to confirm. They cover eating and
-  drinking only, and neither rain nor fishing is counted as supply.
-- **May an islet use goods that it has promised to another?** Here it may not. They're set aside
-  from the first day, so that a planned transfer is always there to send.
 - **Should a transfer that comes too late be refused?** Here one is accepted even if it arrives after
   its use-by date or after the ship, and the sender loses it. One that's due after the ship shows as
   received and left over, even on an islet that ran dry. It could have an "On its way" column instead.
-- **Should people stop cooking to save water for later days?** Here they don't. Each day's drinking
-  comes first, and then food is cooked in expiry order. So another menu might last longer, and more
-  fuel can shorten the estimate. Ten adults with water and tins for 30 days get 21 if they also have
-  200 kg of older rice and the fuel to cook it.
-- **Should a request be the very least that lasts?** Here it includes the water and fuel to cook what
-  expires first, even if the islet could get by on ready food and let the rest spoil.
 - **Should a request be enough even if it's used early?** Here it's only enough from its "Needed
   from" date, and the report doesn't warn of that. Used sooner, its fuel can cook food that takes more
   water. The report could warn, or ask for enough to cover any delivery day.
-- **Does the requested food keep until the ship?** Here it's taken to, so with breadfruit as
-  `request_food` the example asks for 13 days of it at once. Each food could have a shelf life.
 
 ## Rules that must always hold
 1. Opening stock always equals stock used, spoiled and left over.
@@ -32,6 +19,11 @@
    until the ship, whatever its use-by date.
 
 ## Other rules
+- The daily needs are those in README.md. They cover eating and drinking only, and neither rain nor
+  fishing is counted as supply.
+- Promised goods are set aside from the first day, so a planned transfer is always there to send.
+- Each day's drinking comes first. Then people cook in expiry order, even where that costs them
+  drinking water later. So another menu might last longer, and more fuel can shorten the estimate.
 - Supplies have to cover the day of the count and each day after it, but not the day of the ship.
   The new estimate runs on past the ship and ignores its cargo. It stops at the end of 9999.
 - If several things are short on one day, drinking water is named first. Cooking water or fuel is
@@ -44,8 +36,10 @@
 - An islet can only send what was counted on it. Enter a relay as one transfer, from end to end.
 - The accounts assume that people go on using what there is after a shortage. A transfer that's
   still on its way when the ship comes is in the receiver's account, as left over or spoiled.
-- A request lets the islet cook in expiry order, wherever the requested food falls in it. So a
-  smaller one might do with another menu, or for a known use-by date.
+- A request includes the water and fuel to cook in expiry order, wherever the requested food falls
+  in it. So it needn't be the very least that lasts.
+- Foods have no shelf life, and only lots have dates. The requested food is taken to keep until the
+  ship.
 - An islet where nobody lives has no estimate, but can hold and send stock.
 - Names have to match exactly. A mistake in the file, even an unknown field, stops the whole report.
 - To keep the arithmetic exact, the file may have up to a million people in each age group on an

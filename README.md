@@ -38,12 +38,22 @@ litres, with up to three decimal places.
 |-|-|
 | `date`, `next_ship` | The morning of the count, and the day that the ship is due. |
 | `foods` | Each food's `name` and `kcal_per_kg`, and the `water_per_kg` and `fuel_per_kg` to cook it. |
-| `request_food` | The food to ask for when food is short. |
+| `request_food` | The food to ask for when food is short. Choose one that keeps, such as rice. Foods have no shelf life here, so all that's needed until the ship is asked for at once. |
 | `islets` | Each one's `name`, `adults`, `children` (5 to 14), `under_fives` and `stock`. |
 | `stock` | Lines of `item` (`water`, `fuel` or a food), `amount` and `use_by`, the last day that it's good. Water and fuel may leave that out. |
 | `transfers` | Optional. Each has `from`, `to` and the date it `arrives`, with an `item`, `amount` and `use_by` from the sender's stock. |
 
-[NOTES.md](NOTES.md) has the open questions and the finer rules.
+[NOTES.md](NOTES.md) has the finer rules.
+
+## Daily needs
+| Person | Food | Drinking water |
+|-|-|-|
+| Adult, 15 and over | 2,300 kcal | 3 L |
+| Child, 5 to 14 | 1,800 kcal | 2 L |
+| Under five | 1,200 kcal | 1.3 L |
+
+To change them, edit `ADULT`, `CHILD` and `UNDER_FIVE` in
+[legacy/atoll_supply.py](legacy/atoll_supply.py), and run `stet build` again.
 
 ## What's proved
 The proofs start from an islet's goods and the transfers, once they've been read, and from the needs
