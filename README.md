@@ -22,6 +22,7 @@ Building needs Python 3.11 and a C compiler. Keep the folder main.foreign beside
     Islet      Needed from  Quantity to request
     Motu Iti   2027-01-25   142 kg of rice
     Fenua Loa  2027-02-01   729 L of water, 12 L of fuel
+    Each request must arrive all together, by the morning of its date, and keep until the ship.
 
 Each islet's account of stock used, spoiled and left over follows, as in
 [examples/atoll.txt](examples/atoll.txt). A request is in whole litres and kilograms. It has to be

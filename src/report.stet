@@ -59,7 +59,9 @@ fn requests(atoll: Atoll, islets: [Outlook]) -> Text {
     rows.push([islet.name, "{date_of(atoll, request.day)}", parts.join(", ")])
   }
 
-  if rows.size == 1 { "Nothing needs to be requested.\n" } else { unicode.format_table(rows, []) }
+  if rows.size == 1 { return "Nothing needs to be requested.\n" }
+  unicode.format_table(rows, [])
+    + "Each request must arrive all together, by the morning of its date, and keep until the ship.\n"
 }
 
 fn stock_accounts(islet: Outlook) -> Text {

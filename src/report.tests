@@ -133,12 +133,18 @@ fn printed(count: Count) -> List<List<Text>> {
   text.split_text("\n\n").map(section => section.lines().map(line => line.words().list().join(" ")))
 }
 
+const terms: Text =
+  "Each request must arrive all together, by the morning of its date, and keep until the ship."
+
 test "both estimates, the date, the cause, the verdict and the request are right" (count: Count) {
   sections = printed(count)
   islets = Place.all.map(place => expected_of(count, place)).sorted_by(islet => islet.days)
   expect sections[1][1..] == islets.map(islet => islet.estimate)
-  expect sections[2][1..] == islets.filter_map(islet => islet.request)
-  expect (sections[2] == ["Nothing needs to be requested."]) == (islets[0].days >= count.ship)
+  if islets[0].days >= count.ship {
+    expect sections[2] == ["Nothing needs to be requested."]
+  } else {
+    expect sections[2][1..] == islets.filter_map(islet => islet.request) + [terms]
+  }
 }
 
 test "each islet's account is right" (count: Count) {
