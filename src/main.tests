@@ -75,3 +75,112 @@ test "lost output is reported" with scenarios {
     expect process.wait_for_exit(1m) == 3
   })
 }
+
+fn lot(item: Str, amount: Int, use_by: Str? = none) -> Text {
+  date = use_by.map(last => ", \"use_by\": \"{last}\"") else ""
+  "\{\"item\": \"{item}\", \"amount\": {amount}{date}}"
+}
+
+fn islet(name: Str, stock: [Text], adults: Int, children: Int = 0, under_fives: Int = 0) -> Text {
+  """
+    \{"name": "{name}", "adults": {adults}, "children": {children}, "under_fives": {under_fives},
+     "stock": [{stock.join(",")}]}
+    """
+}
+
+// A count with the example's date and foods.
+fn count_of(ship: Str, islets: [Text], transfers: Str = "") -> Text {
+  """
+    \{"date": "2027-01-08", "next_ship": "{ship}", "request_food": "rice", "foods": [
+       \{"name": "rice", "kcal_per_kg": 3600, "water_per_kg": 2, "fuel_per_kg": 0.1},
+       \{"name": "breadfruit", "kcal_per_kg": 1000, "water_per_kg": 0.5, "fuel_per_kg": 0.05},
+       \{"name": "tinned fish", "kcal_per_kg": 2000, "water_per_kg": 0, "fuel_per_kg": 0}],
+     "islets": [{islets.join(",")}], "transfers": [{transfers}]}
+    """
+}
+
+test "a request has the fuel that breadfruit would take if it came on the day of the count" {
+  stock = [
+    lot("water", 4000),
+    lot("breadfruit", 700, "2027-01-17"),
+    lot("rice", 700, "2027-07-27"),
+    lot("tinned fish", 350, "2027-01-20"),
+  ]
+  fenua_loa = islet("Fenua Loa", stock, adults: 20, children: 10, under_fives: 5)
+  expect report_on(count_of("2027-02-07", [fenua_loa])) == """
+    Stock counted on 2027-01-08. Next ship on 2027-02-07, in 30 days.
+    Old days are stock divided by use. New days allow for spoilage, cooking and transfers.
+
+    Islet      Old days  New days  First shortage            Lasts until the ship?
+    Fenua Loa        46        10  2027-01-18, cooking fuel  NO, 20 days early
+
+    Islet      Needed from  Quantity to request
+    Fenua Loa  2027-01-18   69 L of fuel
+    Each request must arrive all together, by the morning of its date, and keep until the ship.
+
+    Fenua Loa needs 70,000 kcal and 86.5 L to drink each day. Until the ship, with no request:
+    Item              Opening  Sent  Received   Used  Spoiled  Left over
+    water (L)           4,000     0         0  2,595        0      1,405
+    fuel (L)                0     0         0      0        0          0
+    breadfruit (kg)       700     0         0      0      700          0
+    rice (kg)             700     0         0      0        0        700
+    tinned fish (kg)      350     0         0    350        0          0
+    Of the water used, 2,595 L is for drinking and 0 L for cooking.
+
+    """
+}
+
+test "a request grows for a single delivery day between the count and its date" {
+  stock = [
+    lot("water", 200),
+    lot("breadfruit", 50, "2027-01-11"),
+    lot("tinned fish", 50, "2027-01-15"),
+    lot("rice", 40, "2027-07-27"),
+    lot("tinned fish", 100, "2028-12-08"),
+  ]
+  expect report_on(count_of("2027-01-22", [islet("Motu Iti", stock, adults: 10)])) == """
+    Stock counted on 2027-01-08. Next ship on 2027-01-22, in 14 days.
+    Old days are stock divided by use. New days allow for spoilage, cooking and transfers.
+
+    Islet     Old days  New days  First shortage              Lasts until the ship?
+    Motu Iti         6         6  2027-01-14, drinking water  NO, 8 days early
+
+    Islet     Needed from  Quantity to request
+    Motu Iti  2027-01-14   325 L of water, 7 L of fuel
+    Each request must arrive all together, by the morning of its date, and keep until the ship.
+
+    Motu Iti needs 23,000 kcal and 30 L to drink each day. Until the ship, with no request:
+    Item              Opening  Sent  Received  Used  Spoiled  Left over
+    water (L)             200     0         0   200        0          0
+    fuel (L)                0     0         0     0        0          0
+    breadfruit (kg)        50     0         0     0       50          0
+    tinned fish (kg)      150     0         0   150        0          0
+    rice (kg)              40     0         0     0        0         40
+    Of the water used, 200 L is for drinking and 0 L for cooking.
+
+    """
+}
+
+test "a request has the water for the rice that its fuel would cook if it came early" {
+  stock = [lot("water", 300), lot("rice", 100, "2027-07-27"), lot("tinned fish", 200, "2028-12-08")]
+  expect report_on(count_of("2027-01-22", [islet("Motu Iti", stock, adults: 10)])) == """
+    Stock counted on 2027-01-08. Next ship on 2027-01-22, in 14 days.
+    Old days are stock divided by use. New days allow for spoilage, cooking and transfers.
+
+    Islet     Old days  New days  First shortage              Lasts until the ship?
+    Motu Iti        10        10  2027-01-18, drinking water  NO, 4 days early
+
+    Islet     Needed from  Quantity to request
+    Motu Iti  2027-01-18   299 L of water, 9 L of fuel
+    Each request must arrive all together, by the morning of its date, and keep until the ship.
+
+    Motu Iti needs 23,000 kcal and 30 L to drink each day. Until the ship, with no request:
+    Item              Opening  Sent  Received  Used  Spoiled  Left over
+    water (L)             300     0         0   300        0          0
+    fuel (L)                0     0         0     0        0          0
+    rice (kg)             100     0         0     0        0        100
+    tinned fish (kg)      200     0         0   161        0         39
+    Of the water used, 300 L is for drinking and 0 L for cooking.
+
+    """
+}

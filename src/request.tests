@@ -41,17 +41,17 @@ test "an islet that's short asks for enough to cook what expires first" {
   expect lasts_until(10, one_person, stock + [goods(:water, 1000, arrives: 9)])
 }
 
-test "a request that's used before its day may not be enough" {
+test "a request that's used before its day is enough" {
   stock = [
     goods(:water, 15_000),
     goods(:food(rice), 5000, use_by: 4),
     goods(:food(biscuits), 5000, use_by: 4),
   ]
-  expect asked(stock) == (5, 25_000, 1000, 5000)
 
   // With the fuel, people cook their own rice in the first five days, which takes 10 L more.
-  early = [goods(:water, 25_000), goods(:fuel, 1000), goods(:food(rice), 5000)]
-  expect larder.shortage_before(10, one_person, stock[..] + early)?.day == 8
+  expect asked(stock) == (5, 35_000, 1000, 5000)
+  early = [goods(:water, 35_000), goods(:fuel, 1000), goods(:food(rice), 5000)]
+  expect larder.shortage_before(10, one_person, stock[..] + early) is none
 }
 
 test "requested rice that expires before the islet's biscuits has the water to be cooked first" {
