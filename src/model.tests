@@ -204,6 +204,34 @@ test "a request is enough whatever its use-by date, if it keeps until the ship" 
   }
 }
 
+// Returns each way that the request could come: by morning, and then by use-by date.
+pub fn deliveries(asked: Request, ship: Int) -> List<List<Goods>> {
+  var all = List<List<Goods>>()
+  for day in 0..=asked.day {
+    for use_by in dates_that_keep(ship) { all.push(delivered(Request { ..asked, day }, use_by)) }
+  }
+
+  all
+}
+
+test "a request is enough on whichever morning it comes, up to its date" (
+  lines: List<Line>,
+  days_of_water: Small,
+  kcal: Small,
+  ship: Small,
+  kind: Kind,
+) {
+  // Water and tins put off the shortage, so that there are mornings before it.
+  basics = [
+    fixtures.goods(:water, days_of_water * 900),
+    fixtures.goods(:food(Kind.ready.food()), kcal * 800, use_by: 10),
+  ]
+  stock = lines.map(line => Goods { ..line.goods(), amount: Int(line.amount) * 10 }) + basics
+  needs = Needs { kcal: kcal * 200, drinking_ml: 900 }
+  asked = request.to_last_until(ship, needs, stock, kind.food()) else return
+  for delivery in deliveries(asked, ship) { expect follow(ship, needs, stock + delivery).0 is none }
+}
+
 // Drawn stock is seldom short of water and fuel at once, so these are all the small kitchens.
 fn small_kitchens() -> List<List<Goods>> {
   foods = Kind.all.flat_map(kind => [1, 30].map(grams => fixtures.goods(:food(kind.food()), grams)))

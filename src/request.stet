@@ -50,14 +50,22 @@ pub fn dates_to_try(ship: Size, stock: [Goods]) -> List<Day?> {
   dates.sorted_by(date => date else Int.min_value())
 }
 
+// The islet lasts whichever morning the request comes on, and wherever its food falls in the expiry
+// order.
+pub spec fn Request.is_always_enough(self, ship: Size, needs: Needs, stock: [Goods]) -> Bool {
+  every day in 0..=@day {
+    every date in dates_to_try(ship, stock) {
+      Request { ..self, day }.is_enough(ship, needs, stock, date)
+    }
+  }
+}
+
 // Returns the whole litres, and kilograms of `food`, that the islet needs from its first shortage.
 pub fn to_last_until(ship: Size, needs: Needs, stock: [Goods], food: Food) -> Request? {
   // An islet is told to ask for something exactly when it wouldn't last, and that's then enough.
   claim if succeeds { (result is none) == lasts_until(ship, needs, stock) }
   claim if succeeds and result is some(asked) { lasts_until(ship, needs, stock + asked.goods()) }
-  claim if succeeds and result is some(asked) {
-    every date in dates_to_try(ship, stock) { asked.is_enough(ship, needs, stock, date) }
-  }
+  claim if succeeds and result is some(asked) { asked.is_always_enough(ship, needs, stock) }
 
   // It's for the given food, and is needed from the first day that would be short.
   claim if succeeds and result is some(asked) { asked.food == food }
