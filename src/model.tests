@@ -93,7 +93,7 @@ fn eat(edit stock: [Goods], wanted: Int, day: Int) -> (Bool, Lack?) {
   (energy >= wanted, first_lack)
 }
 
-pub fn plenty_of(items: [Item], day: Int) -> List<Goods> {
+fn plenty_of(items: [Item], day: Int) -> List<Goods> {
   items.map(item => fixtures.goods(item, 1_000_000_000, arrives: day))
 }
 
@@ -173,14 +173,14 @@ test "with the request, the model lasts until the ship" (
 }
 
 // Returns the request as it might really come, with a date on everything.
-pub fn delivered(asked: Request, use_by: Int?) -> List<Goods> {
+fn delivered(asked: Request, use_by: Int?) -> List<Goods> {
   [(Item.water, asked.water), (Item.fuel, asked.fuel), (Item.food(asked.food), asked.grams)].map(
     ((item, amount)) => fixtures.goods(item, amount, use_by, asked.day)
   )
 }
 
 // These run from the eve of the ship to beyond any drawn date.
-pub fn dates_that_keep(ship: Int) -> List<Int?> {
+fn dates_that_keep(ship: Int) -> List<Int?> {
   var dates: List<Int?> = [none]
   for day in ship - 1..=12 { dates.push(day) }
 
@@ -205,13 +205,21 @@ test "a request is enough whatever its use-by date, if it keeps until the ship" 
 }
 
 // Returns each way that the request could come: by morning, and then by use-by date.
-pub fn deliveries(asked: Request, ship: Int) -> List<List<Goods>> {
+fn deliveries(asked: Request, ship: Int) -> List<List<Goods>> {
   var all = List<List<Goods>>()
   for day in 0..=asked.day {
     for use_by in dates_that_keep(ship) { all.push(delivered(Request { ..asked, day }, use_by)) }
   }
 
   all
+}
+
+// Water and tins put off the shortage, so that there are mornings before it.
+fn with_reserves(lines: [Line], days_of_water: Small, kcal: Small) -> List<Goods> {
+  lines.map(line => Goods { ..line.goods(), amount: Int(line.amount) * 10 }) + [
+    fixtures.goods(:water, days_of_water * 900),
+    fixtures.goods(:food(Kind.ready.food()), kcal * 800, use_by: 10),
+  ]
 }
 
 test "a request is enough on whichever morning it comes, up to its date" (
@@ -221,15 +229,42 @@ test "a request is enough on whichever morning it comes, up to its date" (
   ship: Small,
   kind: Kind,
 ) {
-  // Water and tins put off the shortage, so that there are mornings before it.
-  basics = [
-    fixtures.goods(:water, days_of_water * 900),
-    fixtures.goods(:food(Kind.ready.food()), kcal * 800, use_by: 10),
-  ]
-  stock = lines.map(line => Goods { ..line.goods(), amount: Int(line.amount) * 10 }) + basics
+  stock = with_reserves(lines, days_of_water, kcal)
   needs = Needs { kcal: kcal * 200, drinking_ml: 900 }
   asked = request.to_last_until(ship, needs, stock, kind.food()) else return
   for delivery in deliveries(asked, ship) { expect follow(ship, needs, stock + delivery).0 is none }
+}
+
+// While a delivery from the morning `first` on falls short, takes the earliest, and adds what
+// people would use of an unlimited offer that came with it.
+pub fn grow(edit asked: Request, first: Int, ship: Int, needs: Needs, stock: [Goods]) {
+  loop {
+    ways = deliveries(asked, ship).filter(delivery => delivery[0].arrives >= first)
+    short =
+      ways.first_where(delivery => follow(ship, needs, stock + delivery).0 is not none) else return
+    offer = plenty_of([:water, :fuel, :food(asked.food)], short[0].arrives)
+    (_, unused) = follow(ship, needs, stock + short + offer)
+    more =
+      [0, 1, 2].map(i => (offer[i].amount - unused.last_items(3)[i].amount + 999) / 1000 * 1000)
+    asked.water += more[0]
+    asked.fuel += more[1]
+    asked.grams += more[2]
+  }
+}
+
+test "a request grows for early deliveries just as the model's does" (
+  lines: List<Line>,
+  days_of_water: Small,
+  kcal: Small,
+  ship: Small,
+  kind: Kind,
+) {
+  stock = with_reserves(lines, days_of_water, kcal)
+  needs = Needs { kcal: kcal * 200, drinking_ml: 900 }
+  asked = request.to_last_until(ship, needs, stock, kind.food()) else return
+  var expected = Request { day: asked.day, water: 0, fuel: 0, food: kind.food(), grams: 0 }
+  for first in [asked.day, 0] { grow(edit expected, first, ship, needs, stock) }
+  expect asked == expected
 }
 
 // Drawn stock is seldom short of water and fuel at once, so these are all the small kitchens.
@@ -341,11 +376,12 @@ test "with any less than the request, people go short or can't cook in expiry or
   needs = Needs { kcal: kcal * each(3, 40), drinking_ml: 9 }
   asked = request.to_last_until(ship, needs, stock, kind.food()) else return
   for less in smaller_requests(asked) {
-    expect dates_that_keep(ship).any(use_by => {
-      with_less = stock + delivered(less, use_by)
+    (smaller, whole) = (deliveries(less, ship), deliveries(asked, ship))
+    expect List.filled_by(whole.size, i => i).any(i => {
+      with_less = stock + smaller[i]
       follow(ship, needs, with_less).0 is not none
         or (less.grams == asked.grams
-          and menu(ship, needs, with_less) != menu(ship, needs, stock + delivered(asked, use_by)))
+          and menu(ship, needs, with_less) != menu(ship, needs, stock + whole[i]))
     })
   }
 }

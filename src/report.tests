@@ -82,22 +82,13 @@ fn expected_of_shortage(count: Count, place: Place, days: Int, lack: Lack) -> Ex
 }
 
 // It's what people would use from this day on if they could have all they wanted, rounded up. It
-// grows in the same way for any use-by date with which they'd still go short.
+// grows in the same way for any use-by date with which they'd still go short, and then for any
+// earlier morning.
 fn expected_request(count: Count, place: Place, day: Int) -> Text {
   :food(food) = item_of(count.request_food()) else panic("it's rice or fish")
-  needs = needs_of(count, place)
-  offer = model.plenty_of([:water, :fuel, :food(food)], day)
   var asked = Request { day, water: 0, fuel: 0, food, grams: 0 }
-  loop {
-    stocks = model.dates_that_keep(count.ship)
-      .map(use_by => supplies_of(count, place) + model.delivered(asked, use_by))
-    short =
-      stocks.first_where(stock => model.follow(count.ship, needs, stock).0 is not none) else break
-    (_, unused) = model.follow(count.ship, needs, short + offer)
-    more = [0, 1, 2].map(i => (offer[i].amount - unused[short.size + i].amount + 999) / 1000 * 1000)
-    asked.water += more[0]
-    asked.fuel += more[1]
-    asked.grams += more[2]
+  for first in [day, 0] {
+    model.grow(edit asked, first, count.ship, needs_of(count, place), supplies_of(count, place))
   }
 
   var parts = List<Text>()

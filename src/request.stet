@@ -2,31 +2,56 @@
 import ./larder
 import ./supplies { Amount, Batch, Day, Food, Goods, Item, Needs, max_amount }
 
-// Goods to be at hand from the morning of `day`, which keep at least until the ship.
+// Goods to arrive together by the morning of `day`, which keep at least until the ship.
 pub data Request { day: Day, water: Amount, fuel: Amount, food: Food, grams: Amount }
+
+// The morning on which a request really comes, and the date that's on it.
+pub data Delivery { day: Day, use_by: Day? = none }
 
 // It would take more than `max_amount` of something.
 pub data TooLarge {}
 
-pub fn Request.goods(self, use_by: Day? = none) -> List<Goods> {
+fn Request.delivered(self, delivery: Delivery) -> List<Goods> {
+  Delivery { day, use_by } = delivery
   [(Item.water, @water), (Item.fuel, @fuel), (Item.food(@food), @grams)].map(
-    ((item, amount)) => Goods { batch: Batch { item, use_by }, amount, arrives: @day }
+    ((item, amount)) => Goods { batch: Batch { item, use_by }, amount, arrives: day }
   )
 }
+
+pub fn Request.goods(self) -> List<Goods> { @delivered(Delivery { day: @day }) }
 
 pub fn lasts_until(ship: Size, needs: Needs, stock: [Goods]) -> Bool {
   larder.shortage_before(ship, needs, stock) is none
 }
 
-pub fn Request.is_enough(self, ship: Size, needs: Needs, stock: [Goods], use_by: Day?) -> Bool {
-  lasts_until(ship, needs, stock + @goods(use_by))
+pub fn Request.is_enough(
+  self,
+  ship: Size,
+  needs: Needs,
+  stock: [Goods],
+  delivery: Delivery,
+) -> Bool {
+  lasts_until(ship, needs, stock + @delivered(delivery))
 }
 
 // Offers the islet all it could want beyond the request, and adds what it uses of that. Its other
 // goods are used first, since the offered ones don't expire and are listed last.
-fn Request.topped_up(self, ship: Size, needs: Needs, stock: [Goods], use_by: Day?) -> Request {
-  plenty = Request { ..self, water: max_amount, fuel: max_amount, grams: max_amount }
-  at_ship = larder.on_morning_of(ship, needs, stock + @goods(use_by) + plenty.goods())
+fn Request.topped_up(
+  self,
+  ship: Size,
+  needs: Needs,
+  stock: [Goods],
+  delivery: Delivery,
+) -> Request {
+  plenty = Request {
+    ..self,
+    day: delivery.day,
+    water: max_amount,
+    fuel: max_amount,
+    grams: max_amount,
+  }
+
+  at_ship = larder.on_morning_of(ship, needs, stock + @delivered(delivery) + plenty.goods())
   [water, fuel, grams] = at_ship.stock.last_items(3).map(lot => lot.used.round_up(1000))
     else panic("the three offered lots are the last")
   if water + fuel + grams == 0 { panic("an islet that's short uses some of an offer") }
@@ -50,14 +75,57 @@ pub fn dates_to_try(ship: Size, stock: [Goods]) -> List<Day?> {
   dates.sorted_by(date => date else Int.min_value())
 }
 
-// The islet lasts whichever morning the request comes on, and wherever its food falls in the expiry
-// order.
-pub spec fn Request.is_always_enough(self, ship: Size, needs: Needs, stock: [Goods]) -> Bool {
-  every day in 0..=@day {
-    every date in dates_to_try(ship, stock) {
-      Request { ..self, day }.is_enough(ship, needs, stock, date)
+// The islet lasts if the request comes on any morning from `first` to its own day, wherever its
+// food falls in the expiry order.
+pub spec fn Request.is_enough_from(
+  self,
+  first: Day,
+  ship: Size,
+  needs: Needs,
+  stock: [Goods],
+) -> Bool {
+  every day in first..=@day {
+    every use_by in dates_to_try(ship, stock) {
+      @is_enough(ship, needs, stock, Delivery { day, use_by })
     }
   }
+}
+
+// Returns the earliest delivery, from the morning `first` on, with which the islet wouldn't last.
+fn Request.first_to_fall_short(
+  self,
+  first: Day,
+  ship: Size,
+  needs: Needs,
+  stock: [Goods],
+) -> Delivery? {
+  claim if result is none { @is_enough_from(first, ship, needs, stock) }
+
+  dates = dates_to_try(ship, stock)
+  for day in first..@day + 1 {
+    short = dates.find_where(use_by => not @is_enough(ship, needs, stock, Delivery { day, use_by }))
+      else continue
+    return Delivery { day, use_by: dates[short] }
+  }
+
+  none
+}
+
+// Tops up the request until no delivery falls short. Each round starts again from `first`, since
+// more fuel can cost water on a morning that had enough, and more water can cost fuel.
+fn Request.made_enough_from(self, first: Day, ship: Size, needs: Needs, stock: [Goods]) -> Request {
+  claim if succeeds { result.is_enough_from(first, ship, needs, stock) }
+  claim if succeeds { result.day == @day and result.food == @food }
+
+  // One that's already enough stays as it is.
+  claim if @is_enough_from(first, ship, needs, stock) { succeeds and result == self }
+
+  var request = copy self
+  while request.first_to_fall_short(first, ship, needs, stock) is some(delivery) {
+    request = request.topped_up(ship, needs, stock, delivery)
+  }
+
+  request
 }
 
 // Returns the whole litres, and kilograms of `food`, that the islet needs from its first shortage.
@@ -65,7 +133,7 @@ pub fn to_last_until(ship: Size, needs: Needs, stock: [Goods], food: Food) -> Re
   // An islet is told to ask for something exactly when it wouldn't last, and that's then enough.
   claim if succeeds { (result is none) == lasts_until(ship, needs, stock) }
   claim if succeeds and result is some(asked) { lasts_until(ship, needs, stock + asked.goods()) }
-  claim if succeeds and result is some(asked) { asked.is_always_enough(ship, needs, stock) }
+  claim if succeeds and result is some(asked) { asked.is_enough_from(0, ship, needs, stock) }
 
   // It's for the given food, and is needed from the first day that would be short.
   claim if succeeds and result is some(asked) { asked.food == food }
@@ -75,11 +143,7 @@ pub fn to_last_until(ship: Size, needs: Needs, stock: [Goods], food: Food) -> Re
   }
 
   shortage = try larder.shortage_before(ship, needs, stock)
-  dates = dates_to_try(ship, stock)
-  var request = Request { day: shortage.day, water: 0, fuel: 0, food, grams: 0 }
-  loop {
-    short =
-      dates.find_where(date => not request.is_enough(ship, needs, stock, date)) else return request
-    request = request.topped_up(ship, needs, stock, dates[short])
-  }
+  nothing = Request { day: shortage.day, water: 0, fuel: 0, food, grams: 0 }
+  on_time = nothing.made_enough_from(shortage.day, ship, needs, stock)
+  on_time.made_enough_from(0, ship, needs, stock)
 }

@@ -37,7 +37,7 @@ test "an islet that's short asks for enough to cook what expires first" {
     goods(:food(rice), 5000, use_by: 20),
     goods(:food(biscuits), 10_000),
   ]
-  expect asked(stock) == (9, 3000, 1000, 0)
+  expect asked(stock) == (9, 11_000, 1000, 0)
   expect lasts_until(10, one_person, stock + [goods(:water, 1000, arrives: 9)])
 }
 
