@@ -103,6 +103,8 @@ pub fn eat(edit stock: [Lot], day: Day, need: Energy, water: Amount, fuel: Amoun
       }
     }
 
+    if meal.missing == 0 { break }
+    if lot.usable(day) == 0 { continue }
     :food(food) = lot.goods.batch.item else continue
     wanted = min(meal.missing.ceil_div(food.kcal_per_kg), lot.usable(day))
     grams = min(

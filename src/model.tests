@@ -2,6 +2,7 @@
 // no code with them. The numbers are small, so that goods often run out, expire and tie.
 import ./fixtures
 import ./larder { Lack, Shortage }
+import ./rehearsal { Rehearsal }
 import ./request { Request }
 import ./supplies { Batch, Food, Goods, Item, Needs }
 
@@ -154,6 +155,27 @@ test "the estimate, its cause and the use of each lot match the model" (
   expect larder.shortage_before(14, needs, stock) == shortage
   expect larder.on_morning_of(14, needs, stock).stock.map(lot => lot.spoiled + lot.left)
     == by_expiry(unused).map(i => Int(unused[i].amount))
+}
+
+test "a rehearsal lasts just as long as the model, whatever is delivered on the way" (
+  lines: List<Line>,
+  sent: List<Line>,
+  water: u8,
+  fuel: u8,
+  rice: u8,
+  kcal: Small,
+  drinking_ml: Small,
+) {
+  stock = stock_of(lines, water, fuel, rice)
+  needs = Needs { kcal: kcal * each(3, 20), drinking_ml }
+  days_unaided = follow(14, needs, stock).0?.day else 14
+  var morning = Rehearsal(needs, stock)
+  for day in 0..=days_unaided {
+    expect morning.live_until(day)
+    delivery = sent.map(line => Goods { ..line.goods(), arrives: day })
+    days = follow(14, needs, stock + delivery).0?.day else 14
+    for ship in day..=14 { expect morning.lasts_with(delivery, ship) == (ship <= days) }
+  }
 }
 
 test "with the request, the model lasts until the ship" (

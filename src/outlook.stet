@@ -80,7 +80,7 @@ fn of_islet(atoll: Atoll, islet: Islet) -> Outlook {
   claim if succeeds { result.has_request_for(islet, atoll.days_to_ship) }
   claim if succeeds and result.request is some(asked) {
     asked.food == atoll.request_food
-      and asked.is_enough_from(0, atoll.days_to_ship, result.needs, islet.supplies)
+      and asked.is_always_enough(atoll.days_to_ship, result.needs, islet.supplies)
   }
 
   claim if succeeds { result.has_accounts_for(islet, atoll) }

@@ -1,5 +1,6 @@
 // Works out what an islet should ask for, to last until the ship.
 import ./larder
+import ./rehearsal { Rehearsal }
 import ./supplies { Amount, Batch, Day, Food, Goods, Item, Needs, max_amount }
 
 // Goods to arrive together by the morning of `day`, which keep at least until the ship.
@@ -12,6 +13,10 @@ pub data Delivery { day: Day, use_by: Day? = none }
 pub data TooLarge {}
 
 fn Request.delivered(self, delivery: Delivery) -> List<Goods> {
+  claim every goods in result {
+    goods.arrives == delivery.day and goods.batch.use_by == delivery.use_by
+  }
+
   Delivery { day, use_by } = delivery
   [(Item.water, @water), (Item.fuel, @fuel), (Item.food(@food), @grams)].map(
     ((item, amount)) => Goods { batch: Batch { item, use_by }, amount, arrives: day }
@@ -64,6 +69,8 @@ fn Request.topped_up(
 // The date on the requested food decides when it's cooked, and so what water and fuel it takes.
 // This returns a date for each place that it could have in the expiry order.
 pub fn dates_to_try(ship: Size, stock: [Goods]) -> List<Day?> {
+  claim result.has(none) and result.has(ship - 1)
+
   var dates: List<Day?> = [none, ship - 1]
   for goods in stock {
     if goods.batch.item is :food(_) and goods.batch.use_by is some(last) and last >= ship {
@@ -75,18 +82,24 @@ pub fn dates_to_try(ship: Size, stock: [Goods]) -> List<Day?> {
   dates.sorted_by(date => date else Int.min_value())
 }
 
-// The islet lasts if the request comes on any morning from `first` to its own day, wherever its
-// food falls in the expiry order.
-pub spec fn Request.is_enough_from(
-  self,
-  first: Day,
-  ship: Size,
-  needs: Needs,
-  stock: [Goods],
-) -> Bool {
-  every day in first..=@day {
+// The islet lasts whichever morning the request comes on, and wherever its food falls in the expiry
+// order.
+pub spec fn Request.is_always_enough(self, ship: Size, needs: Needs, stock: [Goods]) -> Bool {
+  every day in 0..=@day {
     every use_by in dates_to_try(ship, stock) {
       @is_enough(ship, needs, stock, Delivery { day, use_by })
+    }
+  }
+}
+
+// Makes the estimate again with each delivery, so that no request rests on a rehearsal alone.
+fn Request.check(self, ship: Size, needs: Needs, stock: [Goods]) {
+  claim @is_always_enough(ship, needs, stock)
+
+  dates = dates_to_try(ship, stock)
+  for day in 0..@day + 1 {
+    if not dates.all(use_by => @is_enough(ship, needs, stock, Delivery { day, use_by })) {
+      panic("an islet that lasts in rehearsal really does")
     }
   }
 }
@@ -99,12 +112,13 @@ fn Request.first_to_fall_short(
   needs: Needs,
   stock: [Goods],
 ) -> Delivery? {
-  claim if result is none { @is_enough_from(first, ship, needs, stock) }
-
   dates = dates_to_try(ship, stock)
-  for day in first..@day + 1 {
-    short = dates.find_where(use_by => not @is_enough(ship, needs, stock, Delivery { day, use_by }))
-      else continue
+  var morning = Rehearsal(needs, stock)
+  for day in first..=@day {
+    if not morning.live_until(day) { panic("no day is short before the request's") }
+    short = dates.find_where(
+      use_by => not morning.lasts_with(@delivered(Delivery { day, use_by }), ship)
+    ) else continue
     return Delivery { day, use_by: dates[short] }
   }
 
@@ -114,11 +128,7 @@ fn Request.first_to_fall_short(
 // Tops up the request until no delivery falls short. Each round starts again from `first`, since
 // more fuel can cost water on a morning that had enough, and more water can cost fuel.
 fn Request.made_enough_from(self, first: Day, ship: Size, needs: Needs, stock: [Goods]) -> Request {
-  claim if succeeds { result.is_enough_from(first, ship, needs, stock) }
   claim if succeeds { result.day == @day and result.food == @food }
-
-  // One that's already enough stays as it is.
-  claim if @is_enough_from(first, ship, needs, stock) { succeeds and result == self }
 
   var request = copy self
   while request.first_to_fall_short(first, ship, needs, stock) is some(delivery) {
@@ -132,18 +142,19 @@ fn Request.made_enough_from(self, first: Day, ship: Size, needs: Needs, stock: [
 pub fn to_last_until(ship: Size, needs: Needs, stock: [Goods], food: Food) -> Request? {
   // An islet is told to ask for something exactly when it wouldn't last, and that's then enough.
   claim if succeeds { (result is none) == lasts_until(ship, needs, stock) }
-  claim if succeeds and result is some(asked) { lasts_until(ship, needs, stock + asked.goods()) }
-  claim if succeeds and result is some(asked) { asked.is_enough_from(0, ship, needs, stock) }
+  claim if succeeds and result is some(asked) { asked.is_always_enough(ship, needs, stock) }
 
   // It's for the given food, and is needed from the first day that would be short.
   claim if succeeds and result is some(asked) { asked.food == food }
   claim if succeeds { larder.lasts(result?.day else ship, needs, stock) }
   claim if succeeds and result is some(asked) {
-    asked.day < ship and not larder.lasts(asked.day + 1, needs, stock)
+    0 <= asked.day < ship and not larder.lasts(asked.day + 1, needs, stock)
   }
 
   shortage = try larder.shortage_before(ship, needs, stock)
   nothing = Request { day: shortage.day, water: 0, fuel: 0, food, grams: 0 }
   on_time = nothing.made_enough_from(shortage.day, ship, needs, stock)
-  on_time.made_enough_from(0, ship, needs, stock)
+  request = on_time.made_enough_from(0, ship, needs, stock)
+  request.check(ship, needs, stock)
+  request
 }

@@ -1,9 +1,13 @@
 #!/usr/bin/env python3
-"""Runs the built program, $PROGRAM, on a very large atoll and on the largest numbers it accepts."""
+"""Runs the built program, $PROGRAM, on a very large atoll and on the largest numbers it accepts.
+
+An argument sets how many islets of the large atoll need a request. slow/large.sh has all 200.
+"""
 
 import json
 import os
 import subprocess
+import sys
 import time
 from datetime import date, timedelta
 
@@ -22,7 +26,7 @@ def islet(name, stock, adults, children=0, under_fives=0):
     return {"name": name, "adults": adults, "children": children, "under_fives": under_fives, "stock": stock}
 
 
-def run(title, ship, foods, islets, transfers=()):
+def run(title, ship, foods, islets, transfers=(), timeout=None):
     """Returns the report's lines, with single spaces."""
     count = {"date": day(0), "next_ship": ship, "foods": foods, "request_food": foods[0]["name"],
              "islets": islets, "transfers": list(transfers)}
@@ -30,21 +34,36 @@ def run(title, ship, foods, islets, transfers=()):
         json.dump(count, file)
 
     began = time.monotonic()
-    report = subprocess.check_output([os.environ["PROGRAM"], "count.json"], text=True)
+    report = subprocess.check_output([os.environ["PROGRAM"], "count.json"], text=True, timeout=timeout)
     print(f"{title}: {time.monotonic() - began:.1f} s")
     return [" ".join(line.split()) for line in report.splitlines()]
 
 
-def many_islets():
+def many_islets(short):
     # There's food for 600 days, but the last of it expires after 300.
     foods = [food(f"food{n}", 2300, water=1, fuel=0.1) for n in range(20)]
     stock = [{"item": "water", "amount": 500_000}, {"item": "fuel", "amount": 9000}]
     stock += [{"item": f"food{n % 20}", "amount": 200, "use_by": day(n)} for n in range(300)]
-    islets = [islet(f"islet{n}", stock, 100) for n in range(200)]
+    reserve = [{"item": "food0", "amount": 30_000, "use_by": day(600)}]
+    islets = [islet(f"islet{n}", stock if n < short else stock + reserve, 100) for n in range(200)]
     transfers = [{"from": f"islet{n % 200}", "to": f"islet{(n + 1) % 200}", "arrives": day(5),
                   "item": "water", "amount": 1} for n in range(2000)]
-    lines = run("200 islets with 300 lots each", day(600), foods, islets, transfers)
+    lines = run(f"200 islets with 300 lots each, {short} of them short", day(600), foods, islets, transfers)
     assert lines[4] == f"islet0 600 300 {day(300)}, food NO, 300 days early", lines[4]
+
+
+def many_top_ups():
+    # Nearly every morning and lot has to be tried. And each morning that the fuel is later, milk
+    # replaces a day's roast and takes more water, so the request grows again and again.
+    foods = [food("rice", 2300, water=2, fuel=0.1), food("milk", 2300, water=4),
+             food("roast", 2300, fuel=0.1), food("taro", 2300, water=40, fuel=0.1)]
+    lots = [("taro", 100, 0), ("roast", 9000, 75), ("taro", 2000, 85)]
+    lots += [("milk", 190, 100 + n) for n in range(46)]
+    stock = [{"item": "water", "amount": 60_900}]
+    stock += [{"item": item, "amount": kg, "use_by": day(last)} for item, kg, last in lots]
+    islets = [islet(f"islet{n}", stock, 100) for n in range(10)]
+    lines = run("10 islets with 50 lots each", day(90), foods, islets, timeout=30)
+    assert lines[16] == f"islet0 {day(87)} 38,100 L of water, 860 L of fuel, 260 kg of rice", lines[16]
 
 
 def longest_wait():
@@ -61,6 +80,7 @@ def most_people():
     assert lines[7] == f"Fale {day(0)} {request}", lines[7]
 
 
-many_islets()
+many_islets(int(sys.argv[1]) if len(sys.argv) > 1 else 5)
+many_top_ups()
 longest_wait()
 most_people()
