@@ -184,3 +184,71 @@ test "a request has the water for the rice that its fuel would cook if it came e
 
     """
 }
+
+// Fale sends these to Motu Iti, which has the given stock and some tins.
+fn sent_to_motu_iti(transfers: [Text], stock: [Text]) -> Text {
+  tins = lot("tinned fish", 300, "2028-12-08")
+  fale = [lot("water", 2000), lot("fuel", 50), lot("breadfruit", 100, "2027-01-12"), tins]
+  islets = [islet("Fale", fale, adults: 10), islet("Motu Iti", stock + [tins], adults: 10)]
+  count_of("2027-01-18", islets, transfers.join(","))
+}
+
+fn arriving(date: Str, goods: Str) -> Text {
+  "\{\"from\": \"Fale\", \"to\": \"Motu Iti\", \"arrives\": \"{date}\", {goods.trim_prefix("\{")}"
+}
+
+test "a transfer may arrive on its use-by date, or on the day of the ship" {
+  transfers = [
+    arriving("2027-01-12", lot("breadfruit", 20, "2027-01-12")),
+    arriving("2027-01-18", lot("water", 600)),
+  ]
+  expect report_on(sent_to_motu_iti(transfers, [lot("water", 400), lot("fuel", 5)])) == """
+    Stock counted on 2027-01-08. Next ship on 2027-01-18, in 10 days.
+    Old days are stock divided by use. New days allow for spoilage, cooking and transfers.
+
+    Islet     Old days  New days  First shortage    Lasts until the ship?
+    Motu Iti        13        26  2027-02-03, food  yes
+    Fale            30        29  2027-02-06, food  yes
+
+    Nothing needs to be requested.
+
+    Motu Iti needs 23,000 kcal and 30 L to drink each day. Until the ship, with no request:
+    Item              Opening  Sent  Received  Used  Spoiled  Left over
+    water (L)             400     0       600   310        0        690
+    fuel (L)                5     0         0     1        0          4
+    tinned fish (kg)      300     0         0   105        0        195
+    breadfruit (kg)         0     0        20    20        0          0
+    Of the water used, 300 L is for drinking and 10 L for cooking.
+
+    Fale needs 23,000 kcal and 30 L to drink each day. Until the ship, with no request:
+    Item              Opening  Sent  Received  Used  Spoiled  Left over
+    water (L)           2,000   600         0   340        0      1,060
+    fuel (L)               50     0         0     4        0         46
+    breadfruit (kg)       100    20         0    80        0          0
+    tinned fish (kg)      300     0         0    75        0        225
+    Of the water used, 300 L is for drinking and 40 L for cooking.
+
+    """
+}
+
+test "a transfer that arrives after the ship is refused" with scenarios {
+  with_count(sent_to_motu_iti([arriving("2027-01-19", lot("water", 600))], []), () => {
+    expect run_command("count.json") == CommandResult {
+      exit_code: 1,
+      stderr: "atoll: transfers[0]: it arrives after the day of the next ship, 2027-01-18\n",
+    }
+  })
+}
+
+test "a transfer that expires on the way is refused" with scenarios {
+  transfers = [
+    arriving("2027-01-10", lot("water", 600)),
+    arriving("2027-01-13", lot("breadfruit", 20, "2027-01-12")),
+  ]
+  with_count(sent_to_motu_iti(transfers, [lot("water", 400), lot("fuel", 5)]), () => {
+    expect run_command("count.json") == CommandResult {
+      exit_code: 1,
+      stderr: "atoll: transfers[1]: it arrives after its use_by date, 2027-01-12\n",
+    }
+  })
+}
