@@ -5,7 +5,7 @@ import ./bounds
 import ./larder { Shortage }
 import ./legacy { FoodStock, Legacy }
 import ./request { Request }
-import ./supplies { Amount, Goods, Needs }
+import ./supplies { Amount, Goods, Item, Needs }
 import ./survey { Atoll, Invalid, Islet }
 
 pub data Outlook {
@@ -61,6 +61,14 @@ spec fn Outlook.has_accounts_for(self, islet: Islet, atoll: Atoll) -> Bool {
     }
 }
 
+spec fn received_in_time(atoll: Atoll, islet: Islet, item: Item) -> Int {
+  atoll.plan.sum(move => if move.to == islet.name and move.is_in_time(atoll.days_to_ship) {
+    move.goods.amount_of(item)
+  } else {
+    0
+  })
+}
+
 // The older estimate is given all that was counted on the islet, and knows of no transfers.
 fn simple_days(needs: Needs, stock: [Goods]) -> Size? {
   water = stock.sum(goods => goods.amount_of(:water))
@@ -84,6 +92,11 @@ fn of_islet(atoll: Atoll, islet: Islet) -> Outlook {
   }
 
   claim if succeeds { result.has_accounts_for(islet, atoll) }
+
+  // Whatever shows as received has arrived by the day of the ship, and was still good when it did.
+  claim if succeeds {
+    every row in result.accounts { row.received == received_in_time(atoll, islet, row.item) }
+  }
 
   needs = Legacy.daily_needs(islet.people)
   asked = request.to_last_until(

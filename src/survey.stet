@@ -16,6 +16,7 @@ pub type Atoll {
 }
   // Supplies on another islet are never counted, unless a planned transfer brings them.
   claim every islet in @islets { islet.follows(@plan) }
+  claim every transfer in @plan { transfer.is_in_time(@days_to_ship) }
   claim @days_to_ship <= time.days_between(@date, last_date)
 
 pub data Islet {

@@ -3,6 +3,11 @@ import ./supplies { Batch, Goods, Item, total_of }
 
 pub data Transfer { from: Text, to: Text, goods: Goods }
 
+// It has arrived by the day of the ship, and was still good when it did.
+pub spec fn Transfer.is_in_time(self, ship: Int) -> Bool {
+  @goods.arrives <= ship and @goods.is_good_on(@goods.arrives)
+}
+
 // The transfer at this index takes more than its sender has left.
 pub data Overdrawn { index: Int }
 
