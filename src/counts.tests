@@ -83,6 +83,21 @@ pub fn Count.stock_on(self, place: Place) -> List<Line> {
 
 pub fn Count.shipments(self) -> List<Shipment> { @lines.filter_map(line => line.shipment()) }
 
+// Returns a count that won't be refused. Each late transfer comes on the last day that it may, and
+// what has already expired isn't sent.
+pub fn Count.in_time(self) -> Count {
+  lines = @lines.map(line => {
+    promise = line.promise else return line
+    last = Few.of(min(@ship, line.use_by() else @ship))
+    Line {
+      ..line,
+      promise: last.map(day => Promise { ..promise, arrives: min(promise.arrives, day) }),
+    }
+  })
+
+  Count { ..self, lines }
+}
+
 // The count is made just before a leap day.
 pub fn date_on(day: Int) -> Date {
   Date { year: 2028, month: 2, day: 26 }.plus_days(day) else panic("it's only a few days")

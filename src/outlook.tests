@@ -9,7 +9,8 @@ fn north(count: Count) -> (Shortage?, Request?) {
   (islet.shortage, islet.request)
 }
 
-test "every account balances, and so does the atoll's" (count: Count) {
+test "every account balances, and so does the atoll's" (drawn: Count) {
+  count = drawn.in_time()
   islets = outlooks(count)
   rows = islets.flat_map(islet => islet.accounts)
   for row in rows {
@@ -30,12 +31,14 @@ test "every account balances, and so does the atoll's" (count: Count) {
   }
 }
 
-test "expired food changes neither the estimate nor the request" (count: Count) {
+test "expired food changes neither the estimate nor the request" (drawn: Count) {
+  count = drawn.in_time()
   lines = count.lines.filter(line => not line.item.is_food() or line.date >= 2)
   expect north(count) == north(Count { ..count, lines })
 }
 
-test "nor do supplies elsewhere that aren't sent here" (count: Count) {
+test "nor do supplies elsewhere that aren't sent here" (drawn: Count) {
+  count = drawn.in_time()
   lines = count.lines.filter(line => line.place is :north or line.promise?.to == :north)
   expect north(count) == north(Count { ..count, lines })
 }

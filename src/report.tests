@@ -127,7 +127,8 @@ fn printed(count: Count) -> List<List<Text>> {
 const terms: Text =
   "Each request must arrive all together, by the morning of its date, and keep until the ship."
 
-test "both estimates, the date, the cause, the verdict and the request are right" (count: Count) {
+test "both estimates, the date, the cause, the verdict and the request are right" (drawn: Count) {
+  count = drawn.in_time()
   sections = printed(count)
   islets = Place.all.map(place => expected_of(count, place)).sorted_by(islet => islet.days)
   expect sections[1][1..] == islets.map(islet => islet.estimate)
@@ -138,7 +139,8 @@ test "both estimates, the date, the cause, the verdict and the request are right
   }
 }
 
-test "each islet's account is right" (count: Count) {
+test "each islet's account is right" (drawn: Count) {
+  count = drawn.in_time()
   sections = printed(count)
   for place in Place.all {
     section = sections.first_where(lines => lines[0].starts_with("{place.name} needs"))

@@ -124,6 +124,12 @@ fn islet_names(entries: [IsletEntry]) -> Set<Text> {
 }
 
 fn read_plan(survey: Survey, catalog: Catalog, islets: Set<Text>) -> List<Transfer> {
+  claim if succeeds {
+    every transfer in result {
+      transfer.is_in_time(time.days_between(survey.date, survey.next_ship))
+    }
+  }
+
   var plan = List<Transfer>()
   for index, entry in survey.transfers {
     place = "transfers[{index}]"
@@ -143,6 +149,16 @@ fn read_plan(survey: Survey, catalog: Catalog, islets: Set<Text>) -> List<Transf
     }
 
     batch = catalog.batch(place, entry.item, entry.use_by)
+    if arrives > time.days_between(survey.date, survey.next_ship) {
+      fail Invalid {
+        message: "{place}: it arrives after the day of the next ship, {survey.next_ship}",
+      }
+    }
+
+    if entry.use_by is some(last) and arrives > time.days_between(catalog.date, last) {
+      fail Invalid { message: "{place}: it arrives after its use_by date, {last}" }
+    }
+
     goods = Goods { batch, amount: entry.amount.units, arrives }
     plan.push(Transfer { from: entry.from, to: entry.to, goods })
   }

@@ -1,3 +1,4 @@
+import ./counts { Count, date_on }
 import ./fixtures { goods, rice }
 
 const sample = """
@@ -64,7 +65,8 @@ test "numbers and dates have to be in range" {
     == "islets[0].stock[1]: the atoll's stock is over a billion kg and litres"
   expect refusal("2000", "0").starts_with(`"foods[0].kcal_per_kg"`)
   expect refusal("2027-01-07", "2027-02-30").starts_with(`"islets[0].stock[1].use_by"`)
-  expect refusal("2027-01-18", "2027-01-08") == "accepted"
+  all_today = sample.replace("2027-01-18", "2027-01-08").replace("2027-01-10", "2027-01-08")
+  expect read(all_today).days_to_ship == 0
   expect refusal("2027-01-18", "2027-01-07") == "next_ship: it's before the date of the count"
 }
 
@@ -76,6 +78,27 @@ test "a transfer has to be possible" {
     == "transfers[0]: it arrives before the date of the count"
   expect refusal(": 0.5", ": 40.501")
     == "transfers[0]: Fale has too little of that item with that use_by date"
+}
+
+test "a drawn count is refused just for its first late transfer" (count: Count) {
+  for index, shipment in count.shipments() {
+    missed = if shipment.arrives > count.ship {
+      "the day of the next ship, {date_on(count.ship)}"
+    } else if shipment.line.use_by() is some(last) and shipment.arrives > last {
+      "its use_by date, {date_on(last)}"
+    } else {
+      continue
+    }
+
+    _ = read(count.json()) catch e {
+      expect e.message == "transfers[{index}]: it arrives after {missed}"
+      return
+    }
+
+    panic("a late transfer was accepted")
+  }
+
+  expect read(count.json()).plan.size == count.shipments().size
 }
 
 test "an atoll has at least one islet" {
