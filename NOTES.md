@@ -1,12 +1,7 @@
 # Notes
 
 ## Open questions
-- **Should a transfer that comes too late be refused?** Here one is accepted even if it arrives after
-  its use-by date or after the ship, and the sender loses it. One that's due after the ship shows as
-  received and left over, even on an islet that ran dry. It could have an "On its way" column instead.
-- **Should a request be enough even if it's used early?** Here it's only enough from its "Needed
-  from" date, and the report doesn't warn of that. Used sooner, its fuel can cook food that takes more
-  water. The report could warn, or ask for enough to cover any delivery day.
+There are none.
 
 ## Rules that must always hold
 1. Opening stock always equals stock used, spoiled and left over.
@@ -15,8 +10,10 @@
 4. Supplies on another islet never extend the estimate, unless a planned transfer has brought them.
 5. A day only counts if everyone has enough to drink and eat, with the water and fuel to cook it.
 6. The food that expires first is eaten first, as far as it can be cooked.
-7. If we get what we're told to request, use it from its date, and it keeps until the ship, we last
-   until the ship, whatever its use-by date.
+7. If all that we're told to request arrives together, on any morning up to its date, and keeps until
+   the ship, we last until the ship.
+8. Whatever an account shows as received has arrived by the day of the ship, and was still good when
+   it arrived.
 
 ## Other rules
 - The daily needs are those in README.md. They cover eating and drinking only, and neither rain nor
@@ -30,12 +27,18 @@
   only named if there's enough food to fill the day, were it cooked. If more of just one of them
   that morning would fill the day, that one is named. Otherwise it's what the first uncooked food
   lacked when its turn came, and water if it lacked both.
-- Lots with the same use-by date are used in the file's order, with an islet's own before transfers.
+- Lots with the same use-by date are used in the file's order, with an islet's own before transfers,
+  and requested goods last.
 - Portions are rounded up to a gram, and the water and fuel for each to a millilitre.
 - The old estimate gets all that was counted on the islet, expired or not, and no transfers.
 - An islet can only send what was counted on it. Enter a relay as one transfer, from end to end.
-- The accounts assume that people go on using what there is after a shortage. A transfer that's
-  still on its way when the ship comes is in the receiver's account, as left over or spoiled.
+- The accounts assume that people go on using what there is after a shortage.
+- A transfer may arrive on the day of the ship, or on its use-by date. A later one is a mistake in
+  the file. Its message gives the date that it misses, which is the ship's if it misses both.
+- A request is first made enough for delivery on its "Needed from" date, and then for every earlier
+  morning too. While a delivery falls short, the request grows by what the islet would use of an
+  unlimited offer on that morning, rounded up to whole litres and kilograms. The earliest morning is
+  taken first, with no use-by date and then with each date from the eve of the ship on.
 - A request includes the water and fuel to cook in expiry order, wherever the requested food falls
   in it. So it needn't be the very least that lasts.
 - Foods have no shelf life, and only lots have dates. The requested food is taken to keep until the

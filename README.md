@@ -25,8 +25,9 @@ Building needs Python 3.11 and a C compiler. Keep the folder main.foreign beside
     Each request must arrive all together, by the morning of its date, and keep until the ship.
 
 Each islet's account of stock used, spoiled and left over follows, as in
-[examples/atoll.txt](examples/atoll.txt). A request is in whole litres and kilograms. It has to be
-there on the morning that it's needed from, not be used before then, and keep until the ship.
+[examples/atoll.txt](examples/atoll.txt). A request is in whole litres and kilograms. It's enough if
+all of it arrives together, on any morning from the day of the count to the one that it's needed
+from, and keeps until the ship. It can be handed out as soon as it comes.
 
 The exit code is 0 for any report, 1 for a mistake in the file, 2 if it can't be read and 3 if
 output was lost.
@@ -42,7 +43,7 @@ litres, with up to three decimal places.
 | `request_food` | The food to ask for when food is short. Choose one that keeps, such as rice. Foods have no shelf life here, so all that's needed until the ship is asked for at once. |
 | `islets` | Each one's `name`, `adults`, `children` (5 to 14), `under_fives` and `stock`. |
 | `stock` | Lines of `item` (`water`, `fuel` or a food), `amount` and `use_by`, the last day that it's good. Water and fuel may leave that out. |
-| `transfers` | Optional. Each has `from`, `to` and the date it `arrives`, with an `item`, `amount` and `use_by` from the sender's stock. |
+| `transfers` | Optional. Each has `from`, `to` and the date it `arrives`, with an `item`, `amount` and `use_by` from the sender's stock. It's refused if it arrives after `next_ship` or after its `use_by`. |
 
 [NOTES.md](NOTES.md) has the finer rules.
 
@@ -56,6 +57,24 @@ litres, with up to three decimal places.
 To change them, edit `ADULT`, `CHILD` and `UNDER_FIVE` in
 [legacy/atoll_supply.py](legacy/atoll_supply.py), and run `stet build` again.
 
+## What makes it slow
+Only an islet that needs a request takes long. Its days until the ship are lived through again for
+each morning up to the "Needed from" date, and for each place that the requested food could have in
+the expiry order. So the time grows with all of these, multiplied together:
+- the islets that run short, and the lots on each
+- the days until the ship, and the days until the first shortage
+- the different use-by dates, from the day of the ship on, that an islet's food has.
+
+The search also starts again each time that a request has to grow.
+
+| Count | Time |
+|-|-|
+| 10 islets with 50 lots and nearly as many dates each, all short just before a ship in 90 days | 2 s |
+| The same, made up so that each request grows for most of its mornings | 5 s |
+| 200 islets with 300 lots each, all short after 300 days, with a ship in 600 | 2 minutes |
+
+The last has no food that outlasts the ship. With 300 such dates on each islet, it would take hours.
+
 ## What's proved
 The proofs start from an islet's goods and the transfers, once they've been read, and from the needs
 that Python gives for its people. They stop at each islet's figures, before those are sorted and
@@ -68,6 +87,7 @@ printed. They don't show that the program never panics, or that it finishes.
   wasn't used, so none of it has expired.
 - The water used is exactly the water drunk plus the water for cooking, so none counts as both.
   The cooking water and the fuel used are enough for all the food that was eaten.
+- Whatever shows as received has arrived by the day of the ship, and was still good when it arrived.
 - An islet's supplies are its own goods, less what it has promised, and the transfers planned to it.
   That each transfer has just one real sender and receiver is only tested.
 
@@ -95,9 +115,10 @@ printed. They don't show that the program never panics, or that it finishes.
   first shortage. That leaves out a request that's refused as too large.
 
 ## What's checked on every run
-- A request is enough, if it's used from its date and keeps until the ship. The estimate is made
-  again with it, once for each place that its food could have in the expiry order. That those runs
-  stand for every use-by date is only tested.
+- A request is enough, if it arrives together on any morning up to its date and keeps until the ship.
+  The estimate is made again with it, for each of those mornings and each place that its food could
+  have in the expiry order. If one fell short, the program would panic and print no report. That
+  those runs stand for every use-by date is only tested.
 - Python gives an islet where anyone lives some need of food and water.
 
 ## What's only tested
@@ -107,7 +128,8 @@ printed. They don't show that the program never panics, or that it finishes.
 - The choice between cooking water and cooking fuel as the cause, and the order in which water,
   fuel, and foods with the same date are used. Both are compared with that model. The one that's
   named is also in the request, and fills the day if the other would.
-- That a request isn't excessive. With a litre or a kilogram less of anything, there's a use-by date
-  for it with which people go short or can't cook in expiry order. With one kind of food, they go
-  short.
+- A request's size, and the quick search that finds it. Both are compared with that model.
+- That a request isn't excessive. With a litre or a kilogram less of anything, there's a delivery
+  morning and a use-by date with which people go short or can't cook in expiry order. With one kind
+  of food, they go short.
 - The Python module, and so the needs and the old estimate.
