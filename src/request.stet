@@ -7,7 +7,7 @@ import ./supplies { Amount, Batch, Day, Food, Goods, Item, Needs, max_amount }
 pub data Request { day: Day, water: Amount, fuel: Amount, food: Food, grams: Amount }
 
 // The morning on which a request really comes, and the date that's on it.
-pub data Delivery { day: Day, use_by: Day? = none }
+data Delivery { day: Day, use_by: Day? = none }
 
 // It would take more than `max_amount` of something.
 pub data TooLarge {}
@@ -29,13 +29,7 @@ pub fn lasts_until(ship: Size, needs: Needs, stock: [Goods]) -> Bool {
   larder.shortage_before(ship, needs, stock) is none
 }
 
-pub fn Request.is_enough(
-  self,
-  ship: Size,
-  needs: Needs,
-  stock: [Goods],
-  delivery: Delivery,
-) -> Bool {
+fn Request.is_enough(self, ship: Size, needs: Needs, stock: [Goods], delivery: Delivery) -> Bool {
   lasts_until(ship, needs, stock + @delivered(delivery))
 }
 
