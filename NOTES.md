@@ -1,7 +1,10 @@
 # Notes
 
 ## Open questions
-There are none.
+1. Which line should an islet hold back, when sending what it wouldn't use would stop it lasting?
+   That can happen because a transfer is taken from the first lots of its item and date. With tins,
+   rice and more tins of one date, sending tins brings the rice forward, and that takes water. For
+   now the earlier lines go first, so it gives up its water and fuel and holds back food (see below).
 
 ## Rules that must always hold
 1. Opening stock always equals stock used, spoiled and left over.
@@ -14,6 +17,10 @@ There are none.
    the ship, we last until the ship.
 8. Whatever an account shows as received has arrived by the day of the ship, and was still good when
    it arrived.
+9. No suggestion for the boat costs any islet a day before the ship, and each islet that's sent
+   something gains at least one.
+10. If the suggested lines are added, in order, to the end of the file's transfers, the file is
+    accepted and gives exactly the report that was printed under them.
 
 ## Other rules
 - The daily needs are those in README.md. They cover eating and drinking only, and neither rain nor
@@ -48,3 +55,24 @@ There are none.
 - To keep the arithmetic exact, the file may have up to a million people in each age group on an
   islet, 10,000 kcal and 100 L of water or fuel for a kilogram of food, and a billion kilograms and
   litres of stock in all. A request for over a billion of anything is refused.
+
+## Other rules, for `--boat`
+- Only an islet that lasts until the ship can send, including one where nobody lives. It can spare
+  its own counted stock that it hasn't promised and wouldn't use before the ship, even what would
+  spoil, unless that expires before the boat comes. Earlier suggestions count as planned.
+- Lots of one item and use-by date are added up into one line, which is rounded down to whole litres
+  or kilograms. Its place in the islet's stock is that of the first of them, even if that's used up.
+- Short islets are served one at a time, by their first shortage before any suggestion, with ties in
+  the file's order. A first round helps those that can be made to last until the ship, and a second,
+  in the same order, any that can still gain a day.
+- Four offers are compared, each from all senders together: water; water and fuel; water and food;
+  all three. The first that gives the most days, up to the ship, is taken.
+- Its lines go water, fuel, food; then by use-by date, with none last; then by the file's order of
+  islets and stock. From the last to the first, each is dropped if the islet still has at least the
+  offer's days, or else lowered to a whole amount that keeps them where one less wouldn't. That's
+  repeated until nothing can be cut.
+- A sender has to last with the lines as they've been cut. If it wouldn't, they're taken from first
+  to last, and each that would stop it lasting is only spare up to an amount that doesn't, where one
+  more would. Then the offers to that short islet are made again.
+- A DATE outside the days from the count to the ship is refused with exit code 2. A mistake in the
+  file is reported ahead of that, unless DATE isn't a date at all.
