@@ -214,3 +214,21 @@ pub fn read(source: [u8]) -> Atoll {
   islets = read_islets(survey.islets, catalog, plan)
   Atoll { date: survey.date, days_to_ship, request_food, islets, plan }
 }
+
+// Returns the atoll as it would be read with these at the end of the file's transfers. Their
+// senders must have the goods.
+pub fn Atoll.with_transfers(self, more: [Transfer]) -> Atoll {
+  proved require every transfer in more { transfer.is_in_time(@days_to_ship) }
+  claim result.plan == @plan + more and result.days_to_ship == @days_to_ship
+  claim result.islets.size == @islets.size
+
+  plan = @plan + more
+  islets = @islets.map(islet => Islet { ..islet, supplies: islet.supplies_under(plan) })
+  Atoll { ..self, islets, plan }
+}
+
+pub fn Islet.supplies_under(self, plan: [Transfer]) -> List<Goods> {
+  claim Islet { ..self, supplies: result }.follows(plan)
+
+  transfers.supplies_of(@name, @counted, plan) catch _ { panic("an islet only sends what it has") }
+}

@@ -113,3 +113,13 @@ test "a damaged file is read or refused, without a panic" (position: u16, new_by
   if new_byte is some(byte) { source[index] = byte } else { source.truncate(index) }
   _ = read(source) catch _ { return }
 }
+
+test "transfers that are added later count just as if they'd been in the file" (drawn: Count) {
+  count = drawn.in_time()
+  half = count.lines.size / 2
+  lines =
+    count.lines[..half] + count.lines[half..].map(line => counts.Line { ..line, promise: none })
+  earlier = read(Count { ..count, lines }.json())
+  whole = read(count.json())
+  expect earlier.with_transfers(whole.plan[earlier.plan.size..]) == whole
+}
