@@ -3,6 +3,9 @@
 // Grams of food, or millilitres of water or fuel. Whole numbers keep the accounts exact.
 pub type Amount = Int where it >= 0
 
+// A kilogram or a litre.
+pub const whole_unit = 1000
+
 // A billion kilograms and litres. All of an atoll's stock together has to fit in this.
 pub const max_amount = 1_000_000_000_000
 
