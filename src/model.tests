@@ -175,6 +175,7 @@ test "a rehearsal lasts just as long as the model, whatever is delivered on the 
     delivery = sent.map(line => Goods { ..line.goods(), arrives: day })
     days = follow(14, needs, stock + delivery).0?.day else 14
     for ship in day..=14 { expect morning.lasts_with(delivery, ship) == (ship <= days) }
+    expect morning.days_with(delivery, 14) == days
   }
 }
 

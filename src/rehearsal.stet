@@ -56,8 +56,13 @@ pub fn Rehearsal.live_until(edit self, end: Day) -> Bool {
   true
 }
 
-pub fn Rehearsal.lasts_with(self, delivery: [Goods], ship: Day) -> Bool {
+// Returns the days that the islet would have with the delivery, counting no further than the ship.
+pub fn Rehearsal.days_with(self, delivery: [Goods], ship: Day) -> Day {
   var supplied = copy self
   supplied.add(delivery)
-  supplied.live_until(ship)
+  if supplied.live_until(ship) { ship } else { supplied.day }
+}
+
+pub fn Rehearsal.lasts_with(self, delivery: [Goods], ship: Day) -> Bool {
+  @days_with(delivery, ship) == ship
 }

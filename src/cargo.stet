@@ -1,0 +1,78 @@
+// Chooses what to send one short islet, out of all that's spare.
+import ./rehearsal { Rehearsal }
+import ./supplies { Amount, Day, Item, whole_unit }
+import ./transfers { Transfer }
+
+// More fuel or food can cost drinking water, so each is tried with and without the other.
+table Offer      | has_fuel: Bool | has_food: Bool {
+  water          | false          | false
+  water_and_fuel | true           | false
+  water_and_food | false          | true
+  everything     | true           | true
+}
+
+fn Offer.lines(self, spare: [Transfer]) -> List<Transfer> {
+  spare.filter(line => match line.goods.batch.item {
+    :water => true
+    :fuel => @has_fuel
+    :food(_) => @has_food
+  })
+}
+
+table rank(item: Item) -> Int {
+  :water   => 0
+  :fuel    => 1
+  :food(_) => 2
+}
+
+// Given a whole amount for which something holds, returns 0 if it holds for that too. Otherwise it
+// returns a whole amount, no larger, for which it holds where one less wouldn't. There may be
+// several.
+pub fn lowered(amount: Amount, holds: fn(Amount) -> Bool) -> Amount {
+  if holds(0) { return 0 }
+  if not holds(amount - whole_unit) { return amount }  // This usually saves the search.
+
+  var too_few = 0, enough = amount / whole_unit - 1
+  while enough - too_few > 1 {
+    middle = (too_few + enough) / 2
+    if holds(middle * whole_unit) { enough = middle } else { too_few = middle }
+  }
+
+  enough * whole_unit
+}
+
+// Cuts each line, from the last to the first, as far as the islet keeps its days. It goes round
+// again because less water can turn people to a food that takes less fuel.
+fn cut_down(take lines: List<Transfer>, morning: Rehearsal, days: Day) -> List<Transfer> {
+  loop {
+    before = copy lines
+    for at in reverse 0..lines.size {
+      var delivery = lines.map(line => line.goods)
+      needed = lowered(lines[at].goods.amount, amount => {
+        delivery[at].amount = amount
+        morning.lasts_with(delivery, days)
+      })
+
+      if needed == 0 { lines.remove(at) } else { lines[at].goods.amount = needed }
+    }
+
+    if lines == before { return lines }
+  }
+}
+
+// Returns what to send an islet on the boat's morning, which is nothing if no offer would give it
+// `least_days`. The spare lines come in the file's order of islets, and of their stock.
+pub fn choose(spare: [Transfer], morning: Rehearsal, least_days: Day, ship: Day) -> List<Transfer> {
+  var best = List<Transfer>(), most_days = least_days - 1
+  for offer in Offer.all {
+    lines = offer.lines(spare)
+    days = morning.days_with(lines.map(line => line.goods), ship)
+    if days > most_days {
+      best = lines
+      most_days = days
+    }
+  }
+
+  best.sort_by(line => (rank(line.goods.batch.item), line.goods.batch.use_by else Int.max_value()))
+  cut_down(best, morning, most_days)
+}

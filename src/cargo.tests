@@ -1,0 +1,69 @@
+import ./fixtures { biscuits, goods, one_person, rice }
+import ./supplies { Goods }
+
+// The boat comes on the day of the count, and the ship on day 10.
+fn sent(stock: [Goods], spare: [Goods], least_days: Day = 10) -> List<Goods> {
+  lines = spare.map(line => Transfer { from: "A", to: "B", goods: line })
+  choose(lines, Rehearsal(one_person, stock), least_days, 10).map(line => line.goods)
+}
+
+test "an amount is lowered to where one less wouldn't do, whichever amounts do" (
+  others: List<Bool>,
+) {
+  holds = others + [true]
+  amount = lowered(others.size * 1000, tried => holds[tried / 1000])
+  expect amount % 1000 == 0 and holds[amount / 1000]
+  expect if holds[0] { amount == 0 } else { not holds[amount / 1000 - 1] }
+}
+
+test "fuel isn't sent if it would cost drinking water" {
+  stock = [goods(:food(rice), 10_000, 20), goods(:food(biscuits), 10_000, 99)]
+  expect sent(stock, [goods(:fuel, 9000), goods(:water, 31_000)]) == [goods(:water, 30_000)]
+}
+
+test "food is sent without the fuel that would cost drinking water" {
+  stock = [goods(:water, 30_000), goods(:food(rice), 10_000, 20)]
+  expect sent(stock, [goods(:fuel, 9000), goods(:food(biscuits), 50_000, 99)])
+    == [goods(:food(biscuits), 10_000, 99)]
+}
+
+test "fuel is sent sooner than food, if either would last until the ship" {
+  stock = [goods(:water, 500_000), goods(:food(rice), 10_000, 20)]
+  expect sent(stock, [goods(:food(biscuits), 50_000, 99), goods(:fuel, 9000)])
+    == [goods(:fuel, 1000)]
+}
+
+test "water comes before fuel and food, and what keeps longest is cut first" {
+  spare = [
+    goods(:food(rice), 50_000, 20),
+    goods(:fuel, 9000),
+    goods(:water, 90_000),
+    goods(:water, 20_000, 99),
+    goods(:food(biscuits), 5000, 99),
+  ]
+  expect sent([], spare) == [
+    goods(:water, 20_000, 99),
+    goods(:water, 30_000),
+    goods(:fuel, 1000),
+    goods(:food(rice), 10_000, 20),
+  ]
+}
+
+test "nothing is sent for too few days, or for part of a day" {
+  stock = [goods(:food(biscuits), 10_000, 99)]
+  expect sent(stock, [goods(:water, 29_000)]) == []
+  expect sent(stock, [goods(:water, 29_000)], least_days: 9) == [goods(:water, 27_000)]
+}
+
+test "cutting is repeated, when one cut allows another" {
+  // With water to spare, the rice is cooked and takes the fuel that the roast needs.
+  roast = supplies.Food { ..biscuits, name: "roast", cooking_fuel: 100 }
+  slow_rice = supplies.Food { ..rice, cooking_fuel: 2000 }
+  stock = [
+    goods(:water, 27_000, arrives: 1),
+    goods(:food(slow_rice), 1000, 0),
+    goods(:food(roast), 10_000, 99),
+  ]
+  expect sent(stock, [goods(:water, 9000), goods(:fuel, 9000)])
+    == [goods(:water, 3000), goods(:fuel, 1000)]
+}
