@@ -217,10 +217,10 @@ pub fn read(source: [u8]) -> Atoll {
 
 // Returns the atoll as it would be read with these at the end of the file's transfers. Their
 // senders must have the goods.
-pub fn Atoll.with_transfers(self, more: [Transfer]) -> Atoll {
+pub fn Atoll.with_transfers(take self, more: [Transfer]) -> Atoll {
   proved require every transfer in more { transfer.is_in_time(@days_to_ship) }
-  claim result.plan == @plan + more and result.days_to_ship == @days_to_ship
-  claim result.islets.size == @islets.size
+  claim result.plan == old @plan + more and result.days_to_ship == old @days_to_ship
+  claim result.islets.size == (old @islets).size
 
   plan = @plan + more
   islets = @islets.map(islet => Islet { ..islet, supplies: islet.supplies_under(plan) })
