@@ -1,8 +1,9 @@
 // Writes the estimates for the coordinator to read.
 import time { Date }
 import unicode
+import ./boat { Suggestions }
 import ./outlook { Outlook }
-import ./supplies { Amount, Day, Item }
+import ./supplies { Amount, Day, Goods, Item }
 import ./survey { Atoll }
 
 type Thousandths = Decimal(3)
@@ -18,6 +19,10 @@ fn number(amount: Amount) -> Text {
 
 fn unit(item: Item) -> Str {
   if item is :food(_) { "kg" } else { "L" }
+}
+
+fn quantity(goods: Goods) -> Text {
+  "{number(goods.amount)} {unit(goods.batch.item)} of {goods.batch.item.label()}"
 }
 
 fn verdict(atoll: Atoll, islet: Outlook) -> Text {
@@ -53,9 +58,7 @@ fn requests(atoll: Atoll, islets: [Outlook]) -> Text {
   var rows: List<List<Text>> = [["Islet", "Needed from", "Quantity to request"]]
   for islet in islets {
     request = islet.request else continue
-    parts = request.goods()
-      .filter(goods => goods.amount > 0)
-      .map(goods => "{number(goods.amount)} {unit(goods.batch.item)} of {goods.batch.item.label()}")
+    parts = request.goods().filter(goods => goods.amount > 0).map(quantity)
     rows.push([islet.name, "{date_of(atoll, request.day)}", parts.join(", ")])
   }
 
@@ -88,4 +91,31 @@ pub fn write(atoll: Atoll, islets: [Outlook]) -> Text {
   sections =
     [heading, comparison(atoll, islets), requests(atoll, islets)] + islets.map(stock_accounts)
   sections.join("\n")
+}
+
+fn suggested_transfers(suggested: Suggestions) -> Text {
+  if suggested.lines.is_empty() { return "No transfers are suggested.\n" }
+
+  atoll = suggested.planned
+  var rows: List<List<Text>> = [["From", "To", "Quantity", "Use by"]]
+  for line in suggested.lines {
+    use_by = line.goods.batch.use_by.map(last => "{date_of(atoll, last)}") else "-"
+    rows.push([line.from, line.to, quantity(line.goods), use_by])
+  }
+
+  "Suggested transfers, to arrive on the morning of {date_of(atoll, suggested.day)}:\n"
+    + unicode.format_table(rows, [])
+    + "The report below counts them as planned.\n"
+}
+
+// Writes the section that comes before the report, when there's a boat.
+pub fn write_suggestions(suggested: Suggestions) -> Text {
+  var text = suggested_transfers(suggested)
+  for islet in suggested.still_short {
+    is_too_late = islet.first_shortage < suggested.day
+    reason = if is_too_late { "the boat comes too late" } else { "too little is spare" }
+    text.add("{islet.name} is still short: {reason}.\n")
+  }
+
+  text
 }

@@ -4,7 +4,7 @@ import ./fixtures
 import ./larder { Lack }
 import ./model
 import ./request { Request }
-import ./supplies { Food, Goods, Needs }
+import ./supplies { Food, Needs }
 
 fn item_of(stocked: Stocked) -> Item {
   if stocked is :water { return :water }

@@ -6,6 +6,9 @@ examples=$(dirname "$0")/../examples
 "$PROGRAM" "$examples/atoll.json" > out
 diff "$examples/atoll.txt" out
 
+"$PROGRAM" --boat 2027-01-15 "$examples/atoll.json" > out
+diff "$examples/boat.txt" out
+
 echo '{' > broken.json
 code=0
 "$PROGRAM" broken.json > out 2> err || code=$?
