@@ -77,7 +77,7 @@ test "lost output is reported" with scenarios {
   })
 }
 
-fn lot(item: Str, amount: Int, use_by: Str? = none) -> Text {
+fn lot(item: Str, amount: F64, use_by: Str? = none) -> Text {
   date = use_by.map(last => ", \"use_by\": \"{last}\"") else ""
   "\{\"item\": \"{item}\", \"amount\": {amount}{date}}"
 }
@@ -325,6 +325,269 @@ test "a boat helps on the morning of the first shortage, but not after it" {
     rice (kg)           2,200     0         0   1,625.01        0     574.99
     tinned fish (kg)      300     0         0          0        0        300
     Of the water used, 7,290 L is for drinking and 3,250.02 L for cooking.
+
+    """
+}
+
+fn january(day: Int) -> Date { Date { year: 2027, month: 1, day } }
+
+test "a boat takes what would spoil first, but nothing that has expired" {
+  store = [lot("tinned fish", 200, "2028-12-08"), lot("breadfruit", 50, "2027-01-09")]
+  fale = [
+    lot("water", 1000),
+    lot("fuel", 20),
+    lot("breadfruit", 160.5, "2027-01-12"),
+    lot("tinned fish", 60, "2028-08-30"),
+  ]
+  motu_iti = [lot("water", 500), lot("fuel", 5), lot("tinned fish", 46, "2028-12-08")]
+  islets = [
+    islet("Store", store, adults: 0),
+    islet("Fale", fale, adults: 10),
+    islet("Motu Iti", motu_iti, adults: 10),
+  ]
+  expect report_with_boat(count_of("2027-01-18", islets), january(10)) == """
+    Suggested transfers, to arrive on the morning of 2027-01-10:
+    From   To        Quantity              Use by
+    Fale   Motu Iti  44 kg of breadfruit   2027-01-12
+    Fale   Motu Iti  2 kg of tinned fish   2028-08-30
+    Store  Motu Iti  45 kg of tinned fish  2028-12-08
+    The report below counts them as planned.
+
+    Stock counted on 2027-01-08. Next ship on 2027-01-18, in 10 days.
+    Old days are stock divided by use. New days allow for spoilage, cooking and transfers.
+
+    Islet     Old days  New days  First shortage     Lasts until the ship?
+    Fale            12        10  2027-01-18, food   yes
+    Motu Iti         4        10  2027-01-18, food   yes
+    Store            -         -  nobody lives here  yes
+
+    Nothing needs to be requested.
+
+    Fale needs 23,000 kcal and 30 L to drink each day. Until the ship, with no request:
+    Item              Opening  Sent  Received   Used  Spoiled  Left over
+    water (L)           1,000     0         0  357.5        0      642.5
+    fuel (L)               20     0         0   5.75        0      14.25
+    breadfruit (kg)     160.5    44         0    115      1.5          0
+    tinned fish (kg)       60     2         0   57.5        0        0.5
+    Of the water used, 300 L is for drinking and 57.5 L for cooking.
+
+    Motu Iti needs 23,000 kcal and 30 L to drink each day. Until the ship, with no request:
+    Item              Opening  Sent  Received  Used  Spoiled  Left over
+    water (L)             500     0         0   322        0        178
+    fuel (L)                5     0         0   2.2        0        2.8
+    tinned fish (kg)       46     0        47    93        0          0
+    breadfruit (kg)         0     0        44    44        0          0
+    Of the water used, 300 L is for drinking and 22 L for cooking.
+
+    Store needs 0 kcal and 0 L to drink each day. Until the ship, with no request:
+    Item              Opening  Sent  Received  Used  Spoiled  Left over
+    water (L)               0     0         0     0        0          0
+    fuel (L)                0     0         0     0        0          0
+    tinned fish (kg)      200    45         0     0        0        155
+    breadfruit (kg)        50     0         0     0       50          0
+    Of the water used, 0 L is for drinking and 0 L for cooking.
+
+    """
+}
+
+test "a boat brings no fuel or rice that would cost drinking water" {
+  store = [lot("water", 100), lot("fuel", 50), lot("rice", 500, "2027-07-27")]
+  motu_iti = [lot("water", 215.5), lot("tinned fish", 120, "2028-12-08")]
+  islets = [islet("Store", store, adults: 0), islet("Motu Iti", motu_iti, adults: 10)]
+  expect report_with_boat(count_of("2027-01-18", islets), january(9)) == """
+    Suggested transfers, to arrive on the morning of 2027-01-09:
+    From   To        Quantity       Use by
+    Store  Motu Iti  85 L of water  -
+    The report below counts them as planned.
+
+    Stock counted on 2027-01-08. Next ship on 2027-01-18, in 10 days.
+    Old days are stock divided by use. New days allow for spoilage, cooking and transfers.
+
+    Islet     Old days  New days  First shortage              Lasts until the ship?
+    Motu Iti         7        10  2027-01-18, drinking water  yes
+    Store            -         -  nobody lives here           yes
+
+    Nothing needs to be requested.
+
+    Motu Iti needs 23,000 kcal and 30 L to drink each day. Until the ship, with no request:
+    Item              Opening  Sent  Received  Used  Spoiled  Left over
+    water (L)           215.5     0        85   300        0        0.5
+    fuel (L)                0     0         0     0        0          0
+    tinned fish (kg)      120     0         0   115        0          5
+    Of the water used, 300 L is for drinking and 0 L for cooking.
+
+    Store needs 0 kcal and 0 L to drink each day. Until the ship, with no request:
+    Item       Opening  Sent  Received  Used  Spoiled  Left over
+    water (L)      100    85         0     0        0         15
+    fuel (L)        50     0         0     0        0         50
+    rice (kg)      500     0         0     0        0        500
+    Of the water used, 0 L is for drinking and 0 L for cooking.
+
+    """
+}
+
+test "an islet that can be made to last is served before one that can only gain days" {
+  fenua_loa = [lot("water", 240), lot("tinned fish", 115, "2028-12-08")]
+  motu_iti = [lot("water", 60), lot("tinned fish", 115, "2028-12-08")]
+  fale = [lot("water", 400.9), lot("tinned fish", 115, "2028-12-08")]
+  store = [lot("water", 70)]
+  islets = [
+    islet("Fenua Loa", fenua_loa, adults: 10),
+    islet("Motu Iti", motu_iti, adults: 10),
+    islet("Fale", fale, adults: 10),
+    islet("Store", store, adults: 0),
+  ]
+  expect report_with_boat(count_of("2027-01-18", islets), january(9)) == """
+    Suggested transfers, to arrive on the morning of 2027-01-09:
+    From   To         Quantity       Use by
+    Fale   Fenua Loa  60 L of water  -
+    Fale   Motu Iti   40 L of water  -
+    Store  Motu Iti   50 L of water  -
+    The report below counts them as planned.
+    Motu Iti is still short: too little is spare.
+
+    Stock counted on 2027-01-08. Next ship on 2027-01-18, in 10 days.
+    Old days are stock divided by use. New days allow for spoilage, cooking and transfers.
+
+    Islet      Old days  New days  First shortage              Lasts until the ship?
+    Motu Iti          2         5  2027-01-13, drinking water  NO, 5 days early
+    Fenua Loa         8        10  2027-01-18, drinking water  yes
+    Fale             10        10  2027-01-18, drinking water  yes
+    Store             -         -  nobody lives here           yes
+
+    Islet     Needed from  Quantity to request
+    Motu Iti  2027-01-13   150 L of water
+    Each request must arrive all together, by the morning of its date, and keep until the ship.
+
+    Motu Iti needs 23,000 kcal and 30 L to drink each day. Until the ship, with no request:
+    Item              Opening  Sent  Received  Used  Spoiled  Left over
+    water (L)              60     0        90   150        0          0
+    fuel (L)                0     0         0     0        0          0
+    tinned fish (kg)      115     0         0   115        0          0
+    Of the water used, 150 L is for drinking and 0 L for cooking.
+
+    Fenua Loa needs 23,000 kcal and 30 L to drink each day. Until the ship, with no request:
+    Item              Opening  Sent  Received  Used  Spoiled  Left over
+    water (L)             240     0        60   300        0          0
+    fuel (L)                0     0         0     0        0          0
+    tinned fish (kg)      115     0         0   115        0          0
+    Of the water used, 300 L is for drinking and 0 L for cooking.
+
+    Fale needs 23,000 kcal and 30 L to drink each day. Until the ship, with no request:
+    Item              Opening  Sent  Received  Used  Spoiled  Left over
+    water (L)           400.9   100         0   300        0        0.9
+    fuel (L)                0     0         0     0        0          0
+    tinned fish (kg)      115     0         0   115        0          0
+    Of the water used, 300 L is for drinking and 0 L for cooking.
+
+    Store needs 0 kcal and 0 L to drink each day. Until the ship, with no request:
+    Item       Opening  Sent  Received  Used  Spoiled  Left over
+    water (L)       70    50         0     0        0         20
+    fuel (L)         0     0         0     0        0          0
+    Of the water used, 0 L is for drinking and 0 L for cooking.
+
+    """
+}
+
+test "an islet that has been helped may send" {
+  fenua_loa = [lot("water", 210), lot("tinned fish", 115, "2028-12-08")]
+  motu_iti = [lot("water", 400), lot("tinned fish", 69, "2028-12-08")]
+  store = [lot("tinned fish", 50, "2028-12-08"), lot("water", 40)]
+  islets = [
+    islet("Fenua Loa", fenua_loa, adults: 10),
+    islet("Motu Iti", motu_iti, adults: 10),
+    islet("Store", store, adults: 0),
+  ]
+  promise =
+    `{"from": "Store", "to": "Fenua Loa", "arrives": "2027-01-11", "item": "water", "amount": 40}`
+  expect report_with_boat(count_of("2027-01-18", islets, promise), january(8)) == """
+    Suggested transfers, to arrive on the morning of 2027-01-08:
+    From      To         Quantity              Use by
+    Store     Motu Iti   46 kg of tinned fish  2028-12-08
+    Motu Iti  Fenua Loa  50 L of water         -
+    The report below counts them as planned.
+
+    Stock counted on 2027-01-08. Next ship on 2027-01-18, in 10 days.
+    Old days are stock divided by use. New days allow for spoilage, cooking and transfers.
+
+    Islet      Old days  New days  First shortage              Lasts until the ship?
+    Fenua Loa         7        10  2027-01-18, drinking water  yes
+    Motu Iti          6        10  2027-01-18, food            yes
+    Store             -         -  nobody lives here           yes
+
+    Nothing needs to be requested.
+
+    Fenua Loa needs 23,000 kcal and 30 L to drink each day. Until the ship, with no request:
+    Item              Opening  Sent  Received  Used  Spoiled  Left over
+    water (L)             210     0        90   300        0          0
+    fuel (L)                0     0         0     0        0          0
+    tinned fish (kg)      115     0         0   115        0          0
+    Of the water used, 300 L is for drinking and 0 L for cooking.
+
+    Motu Iti needs 23,000 kcal and 30 L to drink each day. Until the ship, with no request:
+    Item              Opening  Sent  Received  Used  Spoiled  Left over
+    water (L)             400    50         0   300        0         50
+    fuel (L)                0     0         0     0        0          0
+    tinned fish (kg)       69     0        46   115        0          0
+    Of the water used, 300 L is for drinking and 0 L for cooking.
+
+    Store needs 0 kcal and 0 L to drink each day. Until the ship, with no request:
+    Item              Opening  Sent  Received  Used  Spoiled  Left over
+    water (L)              40    40         0     0        0          0
+    fuel (L)                0     0         0     0        0          0
+    tinned fish (kg)       50    46         0     0        0          4
+    Of the water used, 0 L is for drinking and 0 L for cooking.
+
+    """
+}
+
+test "two short islets don't swap" {
+  fale = [lot("water", 300), lot("tinned fish", 115, "2028-12-08")]
+  motu_iti = [lot("water", 150), lot("tinned fish", 500, "2028-12-08")]
+  fenua_loa = [lot("water", 900), lot("tinned fish", 92, "2028-12-08")]
+  islets = [
+    islet("Fale", fale, adults: 10),
+    islet("Motu Iti", motu_iti, adults: 10),
+    islet("Fenua Loa", fenua_loa, adults: 10),
+  ]
+  expect report_with_boat(count_of("2027-01-18", islets), january(9)) == """
+    No transfers are suggested.
+    Motu Iti is still short: too little is spare.
+    Fenua Loa is still short: too little is spare.
+
+    Stock counted on 2027-01-08. Next ship on 2027-01-18, in 10 days.
+    Old days are stock divided by use. New days allow for spoilage, cooking and transfers.
+
+    Islet      Old days  New days  First shortage              Lasts until the ship?
+    Motu Iti          5         5  2027-01-13, drinking water  NO, 5 days early
+    Fenua Loa         8         8  2027-01-16, food            NO, 2 days early
+    Fale             10        10  2027-01-18, drinking water  yes
+
+    Islet      Needed from  Quantity to request
+    Motu Iti   2027-01-13   150 L of water
+    Fenua Loa  2027-01-16   2 L of fuel, 13 kg of rice
+    Each request must arrive all together, by the morning of its date, and keep until the ship.
+
+    Motu Iti needs 23,000 kcal and 30 L to drink each day. Until the ship, with no request:
+    Item              Opening  Sent  Received  Used  Spoiled  Left over
+    water (L)             150     0         0   150        0          0
+    fuel (L)                0     0         0     0        0          0
+    tinned fish (kg)      500     0         0   115        0        385
+    Of the water used, 150 L is for drinking and 0 L for cooking.
+
+    Fenua Loa needs 23,000 kcal and 30 L to drink each day. Until the ship, with no request:
+    Item              Opening  Sent  Received  Used  Spoiled  Left over
+    water (L)             900     0         0   300        0        600
+    fuel (L)                0     0         0     0        0          0
+    tinned fish (kg)       92     0         0    92        0          0
+    Of the water used, 300 L is for drinking and 0 L for cooking.
+
+    Fale needs 23,000 kcal and 30 L to drink each day. Until the ship, with no request:
+    Item              Opening  Sent  Received  Used  Spoiled  Left over
+    water (L)             300     0         0   300        0          0
+    fuel (L)                0     0         0     0        0          0
+    tinned fish (kg)      115     0         0   115        0          0
+    Of the water used, 300 L is for drinking and 0 L for cooking.
 
     """
 }
