@@ -135,12 +135,12 @@ fn transfer_json(shipment: Shipment) -> Text {
     """
 }
 
-pub fn Count.json(self) -> Text {
+pub fn Count.json(self, more_transfers: [Text] = []) -> Text {
   """
     \{"date": "{date_on(0)}", "next_ship": "{date_on(@ship)}",
      "request_food": "{@request_food().name}",
      "foods": [{Stocked.all.filter(item => item.is_food()).map(food_json).join(",")}],
      "islets": [{Place.all.map(place => islet_json(self, place)).join(",")}],
-     "transfers": [{@shipments().map(transfer_json).join(",")}]}
+     "transfers": [{(@shipments().map(transfer_json) + more_transfers).join(",")}]}
     """
 }

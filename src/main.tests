@@ -1,5 +1,6 @@
 // These tests run the real main, and the real Python module, on a simulated machine.
 import server/scenarios { CommandResult, run_command, start_command }
+import ./counts { Count, date_on }
 
 const example: [u8] = embed "../examples/atoll.json"
 const example_report: [u8] = embed "../examples/atoll.txt"
@@ -590,4 +591,27 @@ test "two short islets don't swap" {
     Of the water used, 300 L is for drinking and 0 L for cooking.
 
     """
+}
+
+// Writes a printed suggestion as the coordinator would enter it in the file.
+fn entered(row: Str, arrives: Date) -> Text {
+  [from, to, amount, _, "of", item, use_by] = row.words().list() else panic("each name is one word")
+  date = if use_by == "-" { "" } else { ", \"use_by\": \"{use_by}\"" }
+  """
+    \{"from": "{from}", "to": "{to}", "arrives": "{arrives}", "item": "{item}",
+     "amount": {amount}{date}}
+    """
+}
+
+test "with the suggested lines added to it, a file gives the report that was under them" (
+  drawn: Count,
+) {
+  count = drawn.in_time()
+  for day in 0..=count.ship {
+    (suggestions, under) = report_with_boat(count.json(), date_on(day)).cut_text("\n\n")
+    rows = suggestions.lines()
+    end = rows.find("The report below counts them as planned.")
+    added = end.map(last => rows[2..last].map(row => entered(row, date_on(day)))) else []
+    expect under == report_on(count.json(added))
+  }
 }
