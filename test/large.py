@@ -26,15 +26,16 @@ def islet(name, stock, adults, children=0, under_fives=0):
     return {"name": name, "adults": adults, "children": children, "under_fives": under_fives, "stock": stock}
 
 
-def run(title, ship, foods, islets, transfers=(), timeout=None):
+def run(title, ship, foods, islets, transfers=(), timeout=None, boat=None):
     """Returns the report's lines, with single spaces."""
     count = {"date": day(0), "next_ship": ship, "foods": foods, "request_food": foods[0]["name"],
              "islets": islets, "transfers": list(transfers)}
     with open("count.json", "w") as file:
         json.dump(count, file)
 
+    options = ["--boat", boat] if boat else []
     began = time.monotonic()
-    report = subprocess.check_output([os.environ["PROGRAM"], "count.json"], text=True, timeout=timeout)
+    report = subprocess.check_output([os.environ["PROGRAM"], *options, "count.json"], text=True, timeout=timeout)
     print(f"{title}: {time.monotonic() - began:.1f} s")
     return [" ".join(line.split()) for line in report.splitlines()]
 
@@ -66,6 +67,35 @@ def many_top_ups():
     assert lines[16] == f"islet0 {day(87)} 38,100 L of water, 860 L of fuel, 260 kg of rice", lines[16]
 
 
+def full_boat():
+    # Five dry islets take 9,000 L each, from 245 lines of water that are only just enough.
+    tins = {"item": "tins", "amount": 3600, "use_by": day(90)}
+    drums = [{"item": "water", "amount": 184, "use_by": day(100 + n)} for n in range(49)]
+    crumbs = [{"item": "tins", "amount": 75, "use_by": day(100 + n)} for n in range(49)]
+    islets = [islet(f"dry{n}", [{"item": "water", "amount": 1800}] + crumbs, 40) for n in range(5)]
+    islets += [islet(f"store{n}", [tins] + drums, 0) for n in range(5)]
+    lines = run("a boat for 10 islets with 50 lots each", day(90), [food("tins", 2300)], islets,
+                timeout=30, boat=day(0))
+    assert lines[2] == f"store0 dry0 184 L of water {day(100)}", lines[2]
+    assert sum(int(line.split()[2]) for line in lines if " L of water " in line) == 5 * 9000
+    assert "Nothing needs to be requested." in lines
+
+
+def much_held_back():
+    # Each sender has tins, milk and tins for each of 15 dates, and no water for the milk. So every
+    # line of its unused tins turns out to cost it days, and the offers are made again and again.
+    foods = [food("tins", 2300), food("milk", 2300, water=4)]
+    water = [{"item": "water", "amount": 5400}] * 5
+    stock = [{"item": item, "amount": 600, "use_by": day(6 * n + 5)}
+             for n in range(15) for item in ["tins", "milk", "tins"]]
+    islets = [islet(f"hungry{n}", [{"item": "water", "amount": 540}] * 50, 100) for n in range(5)]
+    islets += [islet(f"fed{n}", water + stock, 100) for n in range(5)]
+    lines = run("a boat whose senders have to hold food back", day(90), foods, islets,
+                timeout=30, boat=day(0))
+    for n in range(5):
+        assert f"fed{n} 90 90 {day(90)}, drinking water yes" in lines
+
+
 def longest_wait():
     stock = [{"item": "water", "amount": 500_000_000},
              {"item": "oil", "amount": 500_000_000, "use_by": "9999-12-31"}]
@@ -82,5 +112,7 @@ def most_people():
 
 many_islets(int(sys.argv[1]) if len(sys.argv) > 1 else 5)
 many_top_ups()
+full_boat()
+much_held_back()
 longest_wait()
 most_people()
