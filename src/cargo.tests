@@ -33,6 +33,11 @@ test "fuel is sent sooner than food, if either would last until the ship" {
     == [goods(:fuel, 1000)]
 }
 
+test "food that needs no fuel is sent sooner than all three, if either would last" {
+  spare = [goods(:food(rice), 50_000, 20), goods(:fuel, 9000), goods(:food(biscuits), 50_000, 99)]
+  expect sent([goods(:water, 500_000)], spare) == [goods(:food(biscuits), 10_000, 99)]
+}
+
 test "water comes before fuel and food, and what keeps longest is cut first" {
   spare = [
     goods(:food(rice), 50_000, 20),
