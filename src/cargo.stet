@@ -1,7 +1,7 @@
 // Chooses what to send one short islet, out of all that's spare.
 import ./rehearsal { Rehearsal }
 import ./supplies { Amount, Day, Item, whole_unit }
-import ./transfers { Transfer }
+import ./transfers { Transfer, all_arrive_on }
 
 // More fuel or food can cost drinking water, so each is tried with and without the other.
 table Offer      | has_fuel: Bool | has_food: Bool {
@@ -44,6 +44,10 @@ pub fn lowered(amount: Amount, holds: fn(Amount) -> Bool) -> Amount {
 // Cuts each line, from the last to the first, as far as the islet keeps its days. It goes round
 // again because less water can turn people to a food that takes less fuel.
 fn cut_down(take lines: List<Transfer>, morning: Rehearsal, days: Day) -> List<Transfer> {
+  claim every day: Day {
+    if all_arrive_on(day, old lines) { all_arrive_on(day, result) }
+  }
+
   loop {
     before = copy lines
     for at in reverse 0..lines.size {
@@ -63,6 +67,10 @@ fn cut_down(take lines: List<Transfer>, morning: Rehearsal, days: Day) -> List<T
 // Returns what to send an islet on the boat's morning, which is nothing if no offer would give it
 // `least_days`. The spare lines come in the file's order of islets, and of their stock.
 pub fn choose(spare: [Transfer], morning: Rehearsal, least_days: Day, ship: Day) -> List<Transfer> {
+  claim every day: Day {
+    if all_arrive_on(day, spare) { all_arrive_on(day, result) }
+  }
+
   var best = List<Transfer>(), most_days = least_days - 1
   for offer in Offer.all {
     lines = offer.lines(spare)

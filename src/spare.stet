@@ -6,6 +6,8 @@ import ./survey { Islet }
 // Returns the islet's own goods that it hasn't promised and wouldn't use before the ship, to arrive
 // on the day `boat`. There's a line for each batch, in the order of the count.
 pub fn of_islet(islet: Islet, needs: Needs, boat: Day, ship: Size) -> List<Goods> {
+  claim every goods in result { goods.arrives == boat and goods.is_good_on(boat) }
+
   at_ship = larder.on_morning_of(ship, needs, islet.supplies)
   if at_ship.first_shortage is not none { return [] }
 

@@ -8,6 +8,11 @@ pub spec fn Transfer.is_in_time(self, ship: Int) -> Bool {
   @goods.arrives <= ship and @goods.is_good_on(@goods.arrives)
 }
 
+// They arrive on this morning, and are still good then.
+pub spec fn all_arrive_on(day: Int, lines: [Transfer]) -> Bool {
+  every line in lines { line.goods.arrives == day and line.goods.is_good_on(day) }
+}
+
 // The transfer at this index takes more than its sender has left.
 pub data Overdrawn { index: Int }
 
