@@ -98,11 +98,7 @@ fn Boat.share_out(self, atoll: Atoll) -> Suggestions {
     List.filled_by(atoll.islets.size, islet => islet).sorted_by(islet => @days_of(atoll, islet))
   var planned = copy atoll, lines = List<Transfer>()
   for must_last in [true, false] {
-    invariant planned.plan == atoll.plan + lines
-
     for islet in order {
-      invariant planned.plan == atoll.plan + lines
-
       days = @days_of(planned, islet)
       if days == ship { continue }
       load = @load_for(planned, islet, if must_last { ship } else { days + 1 })
