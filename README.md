@@ -29,8 +29,34 @@ Each islet's account of stock used, spoiled and left over follows, as in
 all of it arrives together, on any morning from the day of the count to the one that it's needed
 from, and keeps until the ship. It can be handed out as soon as it comes.
 
-The exit code is 0 for any report, 1 for a mistake in the file, 2 if it can't be read and 3 if
-output was lost.
+The exit code is 0 for any report, 1 for a mistake in the file, 2 if it can't be read or the command
+line is refused, and 3 if output was lost.
+
+## Suggesting what a boat should carry
+`--boat DATE` suggests transfers that all arrive on that morning. DATE may be any day from the
+count's to the ship's.
+
+    tmp/main --boat 2027-01-15 examples/atoll.json
+
+    Suggested transfers, to arrive on the morning of 2027-01-15:
+    From  To         Quantity        Use by
+    Fale  Motu Iti   142 kg of rice  2027-09-30
+    Fale  Fenua Loa  695 L of water  -
+    Fale  Fenua Loa  10 L of fuel    -
+    The report below counts them as planned.
+
+An islet that's still short gets a line that says whether the boat comes too late or too little is
+spare. The usual report follows, with requests for what's still lacking, as in
+[examples/boat.txt](examples/boat.txt). The file is never changed. To adopt the suggestions, add all
+of them, in order, to the end of its `transfers`, and it will give that same report.
+
+Only an islet that lasts until the ship sends anything. It sends its own stock that it hasn't
+promised and wouldn't use before the ship, and never so much that it would stop lasting. Islets that
+can be made to last are served first, and then any that can gain a day, each time from the earliest
+shortage on. The suggestions have limits:
+- They needn't be the best possible sharing.
+- Two short islets don't swap, even if each has what the other lacks.
+- Nothing is held back for a late ship. To allow for one, enter a later `next_ship`.
 
 ## The stock count
 Start from [examples/atoll.json](examples/atoll.json). Food is in kilograms, and water and fuel in
@@ -58,9 +84,9 @@ To change them, edit `ADULT`, `CHILD` and `UNDER_FIVE` in
 [legacy/atoll_supply.py](legacy/atoll_supply.py), and run `stet build` again.
 
 ## What makes it slow
-Only an islet that needs a request takes long. Its days until the ship are lived through again for
-each morning up to the "Needed from" date, and for each place that the requested food could have in
-the expiry order. So the time grows with all of these, multiplied together:
+Without `--boat`, only an islet that needs a request takes long. Its days until the ship are lived
+through again for each morning up to the "Needed from" date, and for each place that the requested
+food could have in the expiry order. So the time grows with all of these, multiplied together:
 - the islets that run short, and the lots on each
 - the days until the ship, and the days until the first shortage
 - the different use-by dates, from the day of the ship on, that an islet's food has.
@@ -74,6 +100,15 @@ The search also starts again each time that a request has to grow.
 | 200 islets with 300 lots each, all short after 300 days, with a ship in 600 | 2 minutes |
 
 The last has no food that outlasts the ship. With 300 such dates on each islet, it would take hours.
+
+With `--boat`, a short islet's days are also lived through again for each spare line, with all the
+others at hand. So that time grows with the short islets, and with the square of the spare lines.
+
+| Count, with half the islets short | Time with `--boat` |
+|-|-|
+| 10 islets with 50 lots each, and a ship in 90 days | under 1 s, plus any requests that remain |
+| 20 islets with 300 lots and as many dates each, and a ship in 600 days | 46 s |
+| 40 such islets | over 5 minutes |
 
 ## What's proved
 The proofs start from an islet's goods and the transfers, once they've been read, and from the needs
@@ -114,7 +149,16 @@ printed. They don't show that the program never panics, or that it finishes.
 - An islet gets a request exactly when it wouldn't last until the ship, and it's for the day of the
   first shortage. That leaves out a request that's refused as too large.
 
+**The boat**
+- Its day is refused exactly when it's before the count's or after the ship's.
+- Each suggested line arrives on that day, and is still good then.
+- The atoll that's handed on for the report has just the file's transfers and then the suggested
+  lines.
+
 ## What's checked on every run
+- Taken together, the suggestions cost no islet a day before the ship, and each islet that's sent
+  something gains at least one. Each estimate is made with and without them. And no islet sends more
+  than was counted on it. Otherwise the program would panic and print nothing.
 - A request is enough, if it arrives together on any morning up to its date and keeps until the ship.
   The estimate is made again with it, for each of those mornings and each place that its food could
   have in the expiry order. If one fell short, the program would panic and print no report. That
@@ -132,4 +176,9 @@ printed. They don't show that the program never panics, or that it finishes.
 - That a request isn't excessive. With a litre or a kilogram less of anything, there's a delivery
   morning and a use-by date with which people go short or can't cook in expiry order. With one kind
   of food, they go short.
+- What's spare, who's served, what's sent and who's still short. They're compared with a slow model
+  that tries every amount, except where several amounts fit or a sender has to hold food back. Those
+  have tests of their own.
+- That a file with the printed suggestions added is accepted, and gives the report that was under
+  them.
 - The Python module, and so the needs and the old estimate.
