@@ -1,10 +1,9 @@
 # Notes
 
 ## Open questions
-1. Which line should an islet hold back, when sending what it wouldn't use would stop it lasting?
-   That can happen because a transfer is taken from the first lots of its item and date. With tins,
-   rice and more tins of one date, sending tins brings the rice forward, and that takes water. For
-   now the earlier lines go first, so it gives up its water and fuel and holds back food (see below).
+1. May rounding up to sacks raise a request's water and fuel? If the rice expires before an islet's
+   tins, the rest of the sack is cooked in their place, and that can use up the drinking water. For
+   now the request grows when the islet would otherwise go short, so that rule 7 holds.
 
 ## Rules that must always hold
 1. Opening stock always equals stock used, spoiled and left over.
@@ -21,6 +20,10 @@
    something gains at least one.
 10. If the suggested lines are added, in order, to the end of the file's transfers, the file is
     accepted and gives exactly the report that was printed under them.
+11. A requested food that has a sack size always comes to whole sacks, and is never less than would
+    be requested without one.
+12. The printed weight is always the printed count of sacks times the sack size.
+13. A file with no sack size gives exactly the output that it did before there were sacks.
 
 ## Other rules
 - The daily needs are those in README.md. They cover eating and drinking only, and neither rain nor
@@ -48,13 +51,18 @@
   taken first, with no use-by date and then with each date from the eve of the ship on.
 - A request includes the water and fuel to cook in expiry order, wherever the requested food falls
   in it. So it needn't be the very least that lasts.
+- With a sack size, the request is worked out as without one, and its food is then rounded up. If a
+  delivery of that would fall short, the request grows again in the same way, with its food kept in
+  whole sacks. So water and fuel are only added for what's used before the ship.
+- `sack_kg` is written without a point, as the file's other whole numbers are, so 25.0 is refused.
 - Foods have no shelf life, and only lots have dates. The requested food is taken to keep until the
   ship.
 - An islet where nobody lives has no estimate, but can hold and send stock.
 - Names have to match exactly. A mistake in the file, even an unknown field, stops the whole report.
 - To keep the arithmetic exact, the file may have up to a million people in each age group on an
   islet, 10,000 kcal and 100 L of water or fuel for a kilogram of food, and a billion kilograms and
-  litres of stock in all. A request for over a billion of anything is refused.
+  litres of stock in all. A request for over a billion of anything is refused, even if it's only
+  the last sack that takes it over.
 
 ## Other rules, for `--boat`
 - Only an islet that lasts until the ship can send, including one where nobody lives. It can spare
