@@ -16,6 +16,9 @@ pub type DailyUse = Int where 0 <= it <= 10_000_000_000
 
 pub data Food { name: Text, kcal_per_kg: KcalPerKg, cooking_water: MlPerKg, cooking_fuel: MlPerKg }
 
+// The kilograms in a sack, for a food that's only sold by the sack.
+pub type SackKg = Int where 1 <= it <= 1000
+
 // What everyone on an islet eats and drinks in a day.
 pub data Needs { kcal: DailyUse, drinking_ml: DailyUse }
 

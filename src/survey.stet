@@ -2,7 +2,7 @@
 import json { Json }
 import time { Date }
 import ./legacy { HeadCount, People }
-import ./supplies { Batch, Food, Goods, Item, KcalPerKg, max_amount }
+import ./supplies { Batch, Food, Goods, Item, KcalPerKg, SackKg, max_amount }
 import ./transfers { Transfer }
 
 pub const last_date = Date { year: 9999, month: 12, day: 31 }
@@ -11,6 +11,7 @@ pub type Atoll {
   pub readonly date: Date,
   pub readonly days_to_ship: Size,
   pub readonly request_food: Food,
+  pub readonly sack_kg: SackKg?,  // It's the requested food's, since no other's has any effect.
   pub readonly islets: List<Islet>,
   pub readonly plan: List<Transfer>,
 }
@@ -58,6 +59,7 @@ data FoodEntry {
   kcal_per_kg: KcalPerKg,
   water_per_kg: LitresPerKg,
   fuel_per_kg: LitresPerKg,
+  sack_kg: SackKg?,
 }
 
 data IsletEntry {
@@ -210,9 +212,10 @@ pub fn read(source: [u8]) -> Atoll {
   catalog = Catalog(survey.date, survey.foods)
   some(:food(request_food)) = catalog.items.get(survey.request_food)
     else fail Invalid { message: "request_food: {survey.request_food} isn't one of the foods" }
+  sack_kg = survey.foods.first_where(entry => entry.name == survey.request_food)?.sack_kg
   plan = read_plan(survey, catalog, islet_names(survey.islets))
   islets = read_islets(survey.islets, catalog, plan)
-  Atoll { date: survey.date, days_to_ship, request_food, islets, plan }
+  Atoll { date: survey.date, days_to_ship, request_food, sack_kg, islets, plan }
 }
 
 // Returns the atoll as it would be read with these at the end of the file's transfers. Their

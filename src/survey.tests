@@ -70,6 +70,30 @@ test "numbers and dates have to be in range" {
   expect refusal("2027-01-18", "2027-01-07") == "next_ship: it's before the date of the count"
 }
 
+// The sample, with the given sack size on its rice, or else on a food that's listed before it.
+fn with_sack(size: Str, is_on_rice: Bool) -> Text {
+  flour = `"name": "flour", "kcal_per_kg": 3400, "water_per_kg": 1, "fuel_per_kg": 0.1}, {`
+  start = `"foods": [{`
+  sample.replace(start, "{start}\"sack_kg\": {size}, {if is_on_rice { "" } else { flour }}")
+}
+
+test "only the requested food's sack size is kept" {
+  size = each(1, 25, 1000)
+  expect read(sample).sack_kg is none
+  expect read(with_sack("{size}", is_on_rice: true)).sack_kg == size
+  expect read(with_sack("{size}", is_on_rice: false)) == read(sample)
+}
+
+test "a sack size has to be a whole number from 1 to 1,000, whichever food has it" {
+  size = each("0", "-25", "1001", "22.5", "25.0", "1e30", "99999999999999999999")
+  _ = read(with_sack(size, is_on_rice: each(true, false))) catch e {
+    expect e.message.starts_with(`"foods[0].sack_kg"`)
+    return
+  }
+
+  panic("a wrong sack size was accepted")
+}
+
 test "a transfer has to be possible" {
   expect refusal(`"to": "Motu"`, `"to": "Moto"`) == "transfers[0]: there's no islet named Moto"
   expect refusal(`"from": "Fale"`, `"from": "X"`) == "transfers[0]: there's no islet named X"
