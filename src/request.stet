@@ -1,10 +1,17 @@
 // Works out what an islet should ask for, to last until the ship.
 import ./larder
 import ./rehearsal { Rehearsal }
-import ./supplies { Amount, Batch, Day, Food, Goods, Item, Needs, max_amount }
+import ./supplies { Amount, Batch, Day, Food, Goods, Item, Needs, SackKg, max_amount, whole_unit }
 
 // Goods to arrive together by the morning of `day`, which keep at least until the ship.
-pub data Request { day: Day, water: Amount, fuel: Amount, food: Food, grams: Amount }
+pub data Request {
+  day: Day,
+  water: Amount,
+  fuel: Amount,
+  food: Food,
+  grams: Amount,
+  sack_kg: SackKg? = none,  // It's none if the food is sold loose.
+}
 
 // The morning on which a request really comes, and the date that's on it.
 data Delivery { day: Day, use_by: Day? = none }
@@ -33,6 +40,14 @@ fn Request.is_enough(self, ship: Size, needs: Needs, stock: [Goods], delivery: D
   lasts_until(ship, needs, stock + @delivered(delivery))
 }
 
+// Rounds the food up to whole sacks, if it's sold in them.
+fn Request.rounded_up(self) -> Request {
+  sack_kg = @sack_kg else return self
+  grams = @grams.round_up(sack_kg * whole_unit)
+  if grams > max_amount { fail TooLarge {} }
+  Request { ..self, grams }
+}
+
 // Offers the islet all it could want beyond the request, and adds what it uses of that. Its other
 // goods are used first, since the offered ones don't expire and are listed last.
 fn Request.topped_up(
@@ -57,7 +72,7 @@ fn Request.topped_up(
 
   more = Request { ..self, water: @water + water, fuel: @fuel + fuel, grams: @grams + grams }
   if [more.water, more.fuel, more.grams].any(amount => amount > max_amount) { fail TooLarge {} }
-  more
+  more.rounded_up()
 }
 
 // The date on the requested food decides when it's cooked, and so what water and fuel it takes.
@@ -132,8 +147,27 @@ fn Request.made_enough_from(self, first: Day, ship: Size, needs: Needs, stock: [
   request
 }
 
-// Returns the whole litres, and kilograms of `food`, that the islet needs from its first shortage.
-pub fn to_last_until(ship: Size, needs: Needs, stock: [Goods], food: Food) -> Request? {
+// Makes the request enough on its own day, and then on every earlier morning too.
+fn Request.made_enough(self, ship: Size, needs: Needs, stock: [Goods]) -> Request {
+  @made_enough_from(@day, ship, needs, stock).made_enough_from(0, ship, needs, stock)
+}
+
+// The rest of a sack may be cooked ahead of food that takes less water or fuel, so a request that
+// was enough has to be made enough again.
+fn Request.in_sacks(self, sack_kg: SackKg, ship: Size, needs: Needs, stock: [Goods]) -> Request {
+  rounded = Request { ..self, sack_kg }.rounded_up()
+  if rounded.grams == @grams { rounded } else { rounded.made_enough(ship, needs, stock) }
+}
+
+// Returns the whole litres, and kilograms or sacks of `food`, that the islet needs from its first
+// shortage.
+pub fn to_last_until(
+  ship: Size,
+  needs: Needs,
+  stock: [Goods],
+  food: Food,
+  sack_kg: SackKg? = none,
+) -> Request? {
   // An islet is told to ask for something exactly when it wouldn't last, and that's then enough.
   claim if succeeds { (result is none) == lasts_until(ship, needs, stock) }
   claim if succeeds and result is some(asked) { asked.is_always_enough(ship, needs, stock) }
@@ -147,8 +181,8 @@ pub fn to_last_until(ship: Size, needs: Needs, stock: [Goods], food: Food) -> Re
 
   shortage = try larder.shortage_before(ship, needs, stock)
   nothing = Request { day: shortage.day, water: 0, fuel: 0, food, grams: 0 }
-  on_time = nothing.made_enough_from(shortage.day, ship, needs, stock)
-  request = on_time.made_enough_from(0, ship, needs, stock)
+  loose = nothing.made_enough(ship, needs, stock)
+  request = if sack_kg is some(size) { loose.in_sacks(size, ship, needs, stock) } else { loose }
   request.check(ship, needs, stock)
   request
 }

@@ -3,8 +3,8 @@ import ./fixtures { biscuits, goods, one_person, rice }
 const plenty = 1_000_000
 
 // Returns the day, and then the water, fuel and rice, to ask for when the ship is ten days off.
-fn asked(stock: [Goods]) -> (Day, Amount, Amount, Amount)? {
-  request = try to_last_until(10, one_person, stock, rice)
+fn asked(stock: [Goods], sack_kg: SackKg? = none) -> (Day, Amount, Amount, Amount)? {
+  request = try to_last_until(10, one_person, stock, rice, sack_kg)
   (request.day, request.water, request.fuel, request.grams)
 }
 
@@ -75,4 +75,38 @@ test "a request of over a billion litres is refused" {
   city = Needs { kcal: 1, drinking_ml: 10_000_000_000 }
   expect to_last_until(100, city, [], biscuits)?.water == max_amount
   expect to_last_until(101, city, [], biscuits) fails TooLarge {}
+}
+
+test "food is rounded up to sacks, with no water or fuel for what's left over" {
+  expect asked([], sack_kg: 3) == (0, 50_000, 1000, 12_000)
+  expect asked([], sack_kg: 1000) == (0, 50_000, 1000, 1_000_000)
+}
+
+test "food that's already whole sacks stays as it is" {
+  expect asked([], sack_kg: each(1, 5, 10)) == asked([])
+}
+
+test "a request with no food gets no sack" {
+  expect asked([goods(:food(biscuits), plenty)], sack_kg: 25) == (0, 30_000, 0, 0)
+}
+
+test "the rest of a sack has the water to be cooked ahead of the islet's biscuits" {
+  stock = [goods(:food(biscuits), 5000, use_by: 700)]
+  expect asked(stock) == (0, 40_000, 1000, 5000)
+  expect asked(stock, sack_kg: 25) == (0, 50_000, 1000, 25_000)
+
+  // With just the 40 L, cooking would take the last two days' drinking water.
+  sack = [goods(:water, 40_000), goods(:fuel, 1000), goods(:food(rice), 25_000, use_by: 265)]
+  expect larder.shortage_before(10, one_person, stock[..] + sack)?.day == 8
+}
+
+test "nothing is added for the rest of a sack if the islet lasts without cooking it" {
+  stock = [goods(:water, plenty), goods(:fuel, 500), goods(:food(biscuits), 5000, use_by: 700)]
+  expect asked(stock, sack_kg: 25) == (5, 0, 0, 25_000)
+}
+
+test "a request is refused if its last sack takes it over a billion kilograms" {
+  city = Needs { kcal: 10_000_000_000, drinking_ml: 1 }
+  expect to_last_until(200, city, [], biscuits, sack_kg: 1000)?.grams == max_amount
+  expect to_last_until(200, city, [], biscuits, sack_kg: 999) fails TooLarge {}
 }
