@@ -615,3 +615,128 @@ test "with the suggested lines added to it, a file gives the report that was und
     expect under == report_on(count.json(added))
   }
 }
+
+fn with_sack(source: [u8], food: Str, sack_kg: F64) -> Text {
+  name = "\"name\": \"{food}\""
+  source.utf8_lossy().replace(name, "{name}, \"sack_kg\": {sack_kg}")
+}
+
+test "a sack size changes just the requested rice in the example's report" with scenarios {
+  in_sacks = example_report.utf8_lossy().replace("142 kg of rice", "150 kg of rice (6 sacks)")
+  with_count(with_sack(example, "rice", 25), () => {
+    expect run_command("count.json") == CommandResult { stdout: in_sacks }
+  })
+}
+
+test "a sack size on any other food has no effect" {
+  source = with_sack(with_sack(example, "breadfruit", 1000), "tinned fish", 12)
+  expect report_on(source) == example_report.utf8_lossy()
+}
+
+test "a wrong sack size is a mistake in the file, whichever food has it" with scenarios {
+  on_rice = with_sack(example, "rice", 0)
+  on_breadfruit = with_sack(with_sack(example, "rice", 25), "breadfruit", 22.5)
+  with_count(each(on_rice, on_breadfruit), () => {
+    refused = run_command("count.json")
+    expect refused.exit_code == 1 and refused.stdout == "" and refused.stderr.contains("sack_kg")
+  })
+}
+
+// Ten adults, with all the water and fuel that they need for ten days.
+fn with_rice(name: Str, kg: F64) -> Text {
+  islet(name, [lot("water", 1000), lot("fuel", 20), lot("rice", kg, "2027-09-30")], adults: 10)
+}
+
+test "each islet's request is rounded up to its own sacks" {
+  islets = [with_rice("Tepuka", 39), with_rice("Vasafua", 38), with_rice("Fualopa", 63.5)]
+  expect report_on(with_sack(count_of("2027-01-18", islets), "rice", 25)) == """
+    Stock counted on 2027-01-08. Next ship on 2027-01-18, in 10 days.
+    Old days are stock divided by use. New days allow for spoilage, cooking and transfers.
+
+    Islet    Old days  New days  First shortage    Lasts until the ship?
+    Vasafua         5         5  2027-01-13, food  NO, 5 days early
+    Tepuka          6         6  2027-01-14, food  NO, 4 days early
+    Fualopa         9         9  2027-01-17, food  NO, 1 day early
+
+    Islet    Needed from  Quantity to request
+    Vasafua  2027-01-13   50 kg of rice (2 sacks)
+    Tepuka   2027-01-14   25 kg of rice (1 sack)
+    Fualopa  2027-01-17   25 kg of rice (1 sack)
+    Each request must arrive all together, by the morning of its date, and keep until the ship.
+
+    Vasafua needs 23,000 kcal and 30 L to drink each day. Until the ship, with no request:
+    Item       Opening  Sent  Received   Used  Spoiled  Left over
+    water (L)    1,000     0         0    376        0        624
+    fuel (L)        20     0         0  3.801        0     16.199
+    rice (kg)       38     0         0     38        0          0
+    Of the water used, 300 L is for drinking and 76 L for cooking.
+
+    Tepuka needs 23,000 kcal and 30 L to drink each day. Until the ship, with no request:
+    Item       Opening  Sent  Received   Used  Spoiled  Left over
+    water (L)    1,000     0         0    378        0        622
+    fuel (L)        20     0         0  3.901        0     16.099
+    rice (kg)       39     0         0     39        0          0
+    Of the water used, 300 L is for drinking and 78 L for cooking.
+
+    Fualopa needs 23,000 kcal and 30 L to drink each day. Until the ship, with no request:
+    Item       Opening  Sent  Received   Used  Spoiled  Left over
+    water (L)    1,000     0         0    427        0        573
+    fuel (L)        20     0         0  6.351        0     13.649
+    rice (kg)     63.5     0         0   63.5        0          0
+    Of the water used, 300 L is for drinking and 127 L for cooking.
+
+    """
+}
+
+test "no water or fuel is requested for rice that will be left over" {
+  loose = count_of("2027-01-18", [islet("Tepuka", [], adults: 4)])
+  printed = report_on(with_sack(loose, "rice", 20))
+  expect printed.lines()[7]
+    == "Tepuka  2027-01-08   172 L of water, 3 L of fuel, 40 kg of rice (2 sacks)"
+  expect printed == report_on(loose).replace("26 kg of rice", "40 kg of rice (2 sacks)")
+}
+
+test "a thousand sacks are written with a comma" {
+  stock = [lot("water", 15_000), lot("fuel", 260)]
+  loose = count_of("2027-02-07", [islet("Fale", stock, adults: 60, children: 25, under_fives: 10)])
+  printed = report_on(with_sack(loose, "rice", 1))
+  expect printed.lines()[7] == "Fale   2027-01-08   1,626 kg of rice (1,626 sacks)"
+  expect printed.replace(" (1,626 sacks)", "") == report_on(loose)
+}
+
+test "the requests under a boat are in sacks, but its suggestions aren't" {
+  loose = count_of("2027-01-18", [with_rice("Tepuka", 20), with_rice("Fale", 80)])
+  expect report_with_boat(with_sack(loose, "rice", 25), january(10)) == """
+    Suggested transfers, to arrive on the morning of 2027-01-10:
+    From  To      Quantity       Use by
+    Fale  Tepuka  12 kg of rice  2027-09-30
+    The report below counts them as planned.
+    Tepuka is still short: too little is spare.
+
+    Stock counted on 2027-01-08. Next ship on 2027-01-18, in 10 days.
+    Old days are stock divided by use. New days allow for spoilage, cooking and transfers.
+
+    Islet   Old days  New days  First shortage    Lasts until the ship?
+    Tepuka         3         5  2027-01-13, food  NO, 5 days early
+    Fale          12        10  2027-01-18, food  yes
+
+    Islet   Needed from  Quantity to request
+    Tepuka  2027-01-13   50 kg of rice (2 sacks)
+    Each request must arrive all together, by the morning of its date, and keep until the ship.
+
+    Tepuka needs 23,000 kcal and 30 L to drink each day. Until the ship, with no request:
+    Item       Opening  Sent  Received   Used  Spoiled  Left over
+    water (L)    1,000     0         0    364        0        636
+    fuel (L)        20     0         0  3.202        0     16.798
+    rice (kg)       20     0        12     32        0          0
+    Of the water used, 300 L is for drinking and 64 L for cooking.
+
+    Fale needs 23,000 kcal and 30 L to drink each day. Until the ship, with no request:
+    Item       Opening  Sent  Received    Used  Spoiled  Left over
+    water (L)    1,000     0         0  427.78        0     572.22
+    fuel (L)        20     0         0    6.39        0      13.61
+    rice (kg)       80    12         0   63.89        0       4.11
+    Of the water used, 300 L is for drinking and 127.78 L for cooking.
+
+    """
+}

@@ -100,7 +100,7 @@ fn of_islet(atoll: Atoll, islet: Islet) -> Outlook {
 
   needs = Legacy.daily_needs(islet.people)
   asked = request.to_last_until(
-    atoll.days_to_ship, needs, islet.supplies, atoll.request_food,
+    atoll.days_to_ship, needs, islet.supplies, atoll.request_food, atoll.sack_kg,
   ) catch _ {
     fail Invalid { message: "{islet.name} would have to request over a billion kg or litres" }
   }

@@ -3,6 +3,7 @@ import time { Date }
 import unicode
 import ./boat { Suggestions }
 import ./outlook { Outlook }
+import ./request { Request }
 import ./supplies { Amount, Day, Goods, Item }
 import ./survey { Atoll }
 
@@ -54,12 +55,21 @@ fn comparison(atoll: Atoll, islets: [Outlook]) -> Text {
   unicode.format_table(rows, [:left, :right, :right])
 }
 
+fn quantities(asked: Request) -> List<Text> {
+  asked.goods().filter(goods => goods.amount > 0).map(goods => {
+    if goods.batch.item is :food(_) and asked.sacks() is some(sacks) {
+      "{quantity(goods)} ({sacks.with_noun("sack")})"
+    } else {
+      quantity(goods)
+    }
+  })
+}
+
 fn requests(atoll: Atoll, islets: [Outlook]) -> Text {
   var rows: List<List<Text>> = [["Islet", "Needed from", "Quantity to request"]]
   for islet in islets {
-    request = islet.request else continue
-    parts = request.goods().filter(goods => goods.amount > 0).map(quantity)
-    rows.push([islet.name, "{date_of(atoll, request.day)}", parts.join(", ")])
+    asked = islet.request else continue
+    rows.push([islet.name, "{date_of(atoll, asked.day)}", quantities(asked).join(", ")])
   }
 
   if rows.size == 1 { return "Nothing needs to be requested.\n" }

@@ -32,6 +32,8 @@ fn Request.delivered(self, delivery: Delivery) -> List<Goods> {
 
 pub fn Request.goods(self) -> List<Goods> { @delivered(Delivery { day: @day }) }
 
+pub fn Request.sacks(self) -> Int? { @sack_kg.map(size => @grams / (size * whole_unit)) }
+
 pub fn lasts_until(ship: Size, needs: Needs, stock: [Goods]) -> Bool {
   larder.shortage_before(ship, needs, stock) is none
 }
