@@ -4,6 +4,7 @@ import time { Date }
 pub type Place = north | south | east
 pub type Few = Int where 0 <= it <= 9
 pub type Heads = Int where 0 <= it <= 2
+pub type Sack = Int where 1 <= it <= 25
 
 pub table Stocked | kcal_per_kg: Int | ml_of_water: Int | ml_of_fuel: Int {
   water           | 0                | 0                | 0
@@ -57,10 +58,20 @@ pub data Village {
   fish: u8,
 }
 
-pub data Count { ship: Few, asks_for_fish: Bool, villages: [Village; 3], lines: List<Line> }
+pub data Count {
+  ship: Few,
+  asks_for_fish: Bool,
+  rice_sack_kg: Sack? = none,
+  villages: [Village; 3],
+  lines: List<Line>,
+}
 
 pub fn Count.request_food(self) -> Stocked {
   if @asks_for_fish { :fish } else { :rice }
+}
+
+pub fn Count.sack_kg(self, food: Stocked) -> Sack? {
+  if food is :rice { @rice_sack_kg } else { none }
 }
 
 pub fn Count.stock_on(self, place: Place) -> List<Line> {
@@ -107,9 +118,10 @@ pub fn decimal(thousandths: Int) -> Text {
   "{thousandths / 1000}.{(thousandths % 1000).zero_pad(3)}".without_trailing_zeros()
 }
 
-fn food_json(food: Stocked) -> Text {
+fn food_json(count: Count, food: Stocked) -> Text {
+  sack = count.sack_kg(food).map(kg => ", \"sack_kg\": {kg}") else ""
   """
-    \{"name": "{food.name}", "kcal_per_kg": {food.kcal_per_kg},
+    \{"name": "{food.name}", "kcal_per_kg": {food.kcal_per_kg}{sack},
      "water_per_kg": {decimal(food.ml_of_water)}, "fuel_per_kg": {decimal(food.ml_of_fuel)}}
     """
 }
@@ -136,10 +148,11 @@ fn transfer_json(shipment: Shipment) -> Text {
 }
 
 pub fn Count.json(self, more_transfers: [Text] = []) -> Text {
+  foods = Stocked.all.filter(item => item.is_food()).map(food => food_json(self, food))
   """
     \{"date": "{date_on(0)}", "next_ship": "{date_on(@ship)}",
      "request_food": "{@request_food().name}",
-     "foods": [{Stocked.all.filter(item => item.is_food()).map(food_json).join(",")}],
+     "foods": [{foods.join(",")}],
      "islets": [{Place.all.map(place => islet_json(self, place)).join(",")}],
      "transfers": [{(@shipments().map(transfer_json) + more_transfers).join(",")}]}
     """

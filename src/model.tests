@@ -4,7 +4,7 @@ import ./fixtures
 import ./larder { Lack, Shortage }
 import ./rehearsal { Rehearsal }
 import ./request { Request }
-import ./supplies { Batch, Food, Goods, Item, Needs }
+import ./supplies { Batch, Food, Goods, Item, Needs, SackKg }
 
 table Kind | kcal_per_kg: supplies.KcalPerKg | water: supplies.MlPerKg | fuel: supplies.MlPerKg {
   ready    | 2000                            | 0                       | 0
@@ -272,7 +272,19 @@ pub fn grow(edit asked: Request, first: Int, ship: Int, needs: Needs, stock: [Go
     asked.water += more[0]
     asked.fuel += more[1]
     asked.grams += more[2]
+    fill_last_sack(edit asked)
   }
+}
+
+fn fill_last_sack(edit asked: Request) {
+  while asked.grams / 1000 % (asked.sack_kg else 1) != 0 { asked.grams += 1000 }
+}
+
+// Turns a finished request into one for sacks, which grows again if people would go short.
+pub fn pack(edit asked: Request, sack_kg: SackKg, ship: Int, needs: Needs, stock: [Goods]) {
+  asked.sack_kg = sack_kg
+  fill_last_sack(edit asked)
+  for first in [asked.day, 0] { grow(edit asked, first, ship, needs, stock) }
 }
 
 test "a request grows for early deliveries just as the model's does" (
@@ -288,6 +300,44 @@ test "a request grows for early deliveries just as the model's does" (
   var expected = Request { day: asked.day, water: 0, fuel: 0, food: kind.food(), grams: 0 }
   for first in [asked.day, 0] { grow(edit expected, first, ship, needs, stock) }
   expect asked == expected
+}
+
+fn check_in_sacks(ship: Size, needs: Needs, stock: [Goods], kind: Kind) {
+  loose = request.to_last_until(ship, needs, stock, kind.food()) else return
+  sack_kg: SackKg = each(3, 100)
+  asked = request.to_last_until(ship, needs, stock, kind.food(), sack_kg)
+    else panic("sacks don't change who's short")
+  expect asked.grams >= loose.grams and asked.grams % (sack_kg * 1000) == 0
+
+  // The model only stops once it lasts with every delivery.
+  var expected = copy loose
+  pack(edit expected, sack_kg, ship, needs, stock)
+  expect asked == expected
+
+  // These people can't eat 100 kg before the ship, so a larger sack only adds leftovers.
+  if sack_kg == 100 {
+    larger = request.to_last_until(ship, needs, stock, kind.food(), sack_kg: 1000)
+    expect larger?.water == asked.water and larger?.fuel == asked.fuel
+  }
+}
+
+test "a request in sacks matches the model's, is enough, and has nothing to cook leftovers" (
+  lines: List<Line>,
+  days_of_water: Small,
+  kcal: Small,
+  ship: Small,
+  kind: Kind,
+) {
+  stock = with_reserves(lines, days_of_water, kcal)
+  needs = Needs { kcal: kcal * 200, drinking_ml: 900 }
+  check_in_sacks(ship, needs, stock, kind)
+}
+
+// Drawn stock seldom has this, which is what makes a request grow after it's rounded up.
+test "so it is when the rest of a sack could be cooked in place of the islet's own food" {
+  own = fixtures.goods(:food(each(Kind.all).food()), 3000, use_by: 10)
+  stock = [own, fixtures.goods(:water, each(0, 4000)), fixtures.goods(:fuel, each(0, 1000))]
+  check_in_sacks(8, Needs { kcal: 2000, drinking_ml: 900 }, stock, each(Kind.all))
 }
 
 // Drawn stock is seldom short of water and fuel at once, so these are all the small kitchens.

@@ -83,13 +83,14 @@ fn expected_of_shortage(count: Count, place: Place, days: Int, lack: Lack) -> Ex
 
 // It's what people would use from this day on if they could have all they wanted, rounded up. It
 // grows in the same way for any use-by date with which they'd still go short, and then for any
-// earlier morning.
+// earlier morning. Last, its food is put in any sacks.
 fn expected_request(count: Count, place: Place, day: Int) -> Text {
   :food(food) = item_of(count.request_food()) else panic("it's rice or fish")
   var asked = Request { day, water: 0, fuel: 0, food, grams: 0 }
-  for first in [day, 0] {
-    model.grow(edit asked, first, count.ship, needs_of(count, place), supplies_of(count, place))
-  }
+  (needs, stock) = (needs_of(count, place), supplies_of(count, place))
+  for first in [day, 0] { model.grow(edit asked, first, count.ship, needs, stock) }
+  sack_kg = count.sack_kg(count.request_food())
+  if sack_kg is some(kg) { model.pack(edit asked, kg, count.ship, needs, stock) }
 
   var parts = List<Text>()
   amounts = [asked.water, asked.fuel, asked.grams]
@@ -97,7 +98,11 @@ fn expected_request(count: Count, place: Place, day: Int) -> Text {
     if amounts[i] > 0 { parts.push("{amounts[i] / 1000} {label}") }
   }
 
-  parts.join(", ")
+  match sack_kg.map(kg => asked.grams / 1000 / kg) {
+    none | some(0) => parts.join(", ")
+    some(1) => "{parts.join(", ")} (1 sack)"
+    some(sacks) => "{parts.join(", ")} ({sacks} sacks)"
+  }
 }
 
 fn expected_account(count: Count, place: Place, item: Stocked, unused: [Goods]) -> Text? {
