@@ -88,6 +88,8 @@ fn of_islet(atoll: Atoll, islet: Islet) -> Outlook {
   claim if succeeds { result.has_request_for(islet, atoll.days_to_ship) }
   claim if succeeds and result.request is some(asked) {
     asked.food == atoll.request_food
+      and asked.sack_kg == atoll.sack_kg
+      and asked.has_no_part_sack()
       and asked.is_always_enough(atoll.days_to_ship, result.needs, islet.supplies)
   }
 

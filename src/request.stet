@@ -32,7 +32,20 @@ fn Request.delivered(self, delivery: Delivery) -> List<Goods> {
 
 pub fn Request.goods(self) -> List<Goods> { @delivered(Delivery { day: @day }) }
 
-pub fn Request.sacks(self) -> Int? { @sack_kg.map(size => @grams / (size * whole_unit)) }
+pub spec fn Request.has_no_part_sack(self) -> Bool {
+  if @sack_kg is some(size) { @grams % (size * 1000) == 0 } else { true }
+}
+
+pub fn Request.sacks(self) -> Int? {
+  claim (result is none) == (@sack_kg is none)
+
+  // The weight is the count of sacks times their size.
+  claim if @has_no_part_sack() and @sack_kg is some(size) and result is some(count) {
+    @grams == count * size * 1000
+  }
+
+  @sack_kg.map(size => @grams / (size * whole_unit))
+}
 
 pub fn lasts_until(ship: Size, needs: Needs, stock: [Goods]) -> Bool {
   larder.shortage_before(ship, needs, stock) is none
@@ -140,6 +153,8 @@ fn Request.first_to_fall_short(
 // more fuel can cost water on a morning that had enough, and more water can cost fuel.
 fn Request.made_enough_from(self, first: Day, ship: Size, needs: Needs, stock: [Goods]) -> Request {
   claim if succeeds { result.day == @day and result.food == @food }
+  claim if succeeds { result.sack_kg == @sack_kg and result.grams >= @grams }
+  claim if succeeds and @has_no_part_sack() { result.has_no_part_sack() }
 
   var request = copy self
   while request.first_to_fall_short(first, ship, needs, stock) is some(delivery) {
@@ -181,10 +196,29 @@ pub fn to_last_until(
     0 <= asked.day < ship and not larder.lasts(asked.day + 1, needs, stock)
   }
 
+  // Food that has a sack size always comes to whole sacks.
+  claim if succeeds and result is some(asked) {
+    asked.sack_kg == sack_kg and asked.has_no_part_sack()
+  }
+
   shortage = try larder.shortage_before(ship, needs, stock)
   nothing = Request { day: shortage.day, water: 0, fuel: 0, food, grams: 0 }
   loose = nothing.made_enough(ship, needs, stock)
   request = if sack_kg is some(size) { loose.in_sacks(size, ship, needs, stock) } else { loose }
   request.check(ship, needs, stock)
   request
+}
+
+pub proof fn sacks_never_mean_less_food(
+  ship: Size,
+  needs: Needs,
+  stock: [Goods],
+  food: Food,
+  sack_kg: SackKg,
+) {
+  claim if to_last_until(ship, needs, stock, food, sack_kg) succeeds
+      and to_last_until(ship, needs, stock, food) succeeds {
+    (to_last_until(ship, needs, stock, food, sack_kg)?.grams else 0)
+      >= (to_last_until(ship, needs, stock, food)?.grams else 0)
+  }
 }
