@@ -66,6 +66,11 @@ def many_top_ups():
     lines = run("10 islets with 50 lots each", day(90), foods, islets, timeout=30)
     assert lines[16] == f"islet0 {day(87)} 38,100 L of water, 860 L of fuel, 260 kg of rice", lines[16]
 
+    # Rounding up to a sack means that every morning and lot is tried once more.
+    foods[0]["sack_kg"] = 1000
+    lines = run("the same, in sacks", day(90), foods, islets, timeout=60)
+    assert lines[16] == f"islet0 {day(87)} 38,100 L of water, 860 L of fuel, 1,000 kg of rice (1 sack)", lines[16]
+
 
 def full_boat():
     # Five dry islets take 9,000 L each, from 245 lines of water that are only just enough.
