@@ -32,6 +32,18 @@ from, and keeps until the ship. It can be handed out as soon as it comes.
 The exit code is 0 for any report, 1 for a mistake in the file, 2 if it can't be read or the command
 line is refused, and 3 if output was lost.
 
+## Requesting whole sacks
+If the `request_food` has a `sack_kg`, each request's food is rounded up to whole sacks. With
+`"sack_kg": 25` on the example's rice:
+
+    Motu Iti   2027-01-25   150 kg of rice (6 sacks)
+
+No water or fuel is requested for food that will only be left over. But the rest of a sack may expire
+before the islet's own food, and be cooked in its place. If that would leave the islet short, the
+request has more water or fuel than it would without sacks.
+
+The requests under `--boat` are in sacks too. Stock, transfers and the boat's suggestions needn't be.
+
 ## Suggesting what a boat should carry
 `--boat DATE` suggests transfers that all arrive on that morning. DATE may be any day from the
 count's to the ship's.
@@ -66,6 +78,7 @@ litres, with up to three decimal places.
 |-|-|
 | `date`, `next_ship` | The morning of the count, and the day that the ship is due. |
 | `foods` | Each food's `name` and `kcal_per_kg`, and the `water_per_kg` and `fuel_per_kg` to cook it. |
+| `sack_kg` | Optional, on a food. The kilograms in a sack, as a whole number from 1 to 1,000. It only has an effect on the `request_food`, but a wrong one is refused on any food. |
 | `request_food` | The food to ask for when food is short. Choose one that keeps, such as rice. Foods have no shelf life here, so all that's needed until the ship is asked for at once. |
 | `islets` | Each one's `name`, `adults`, `children` (5 to 14), `under_fives` and `stock`. |
 | `stock` | Lines of `item` (`water`, `fuel` or a food), `amount` and `use_by`, the last day that it's good. Water and fuel may leave that out. |
@@ -91,7 +104,7 @@ food could have in the expiry order. So the time grows with all of these, multip
 - the days until the ship, and the days until the first shortage
 - the different use-by dates, from the day of the ship on, that an islet's food has.
 
-The search also starts again each time that a request has to grow.
+The search also starts again each time that a request has to grow, or is rounded up to sacks.
 
 | Count | Time |
 |-|-|
@@ -149,6 +162,11 @@ printed. They don't show that the program never panics, or that it finishes.
 - An islet gets a request exactly when it wouldn't last until the ship, and it's for the day of the
   first shortage. That leaves out a request that's refused as too large.
 
+**Sacks**
+- Given a sack size, a request's food comes to whole sacks, and its weight is their count times that
+  size. Finding the size in the file, and printing the weight and the count, are only tested.
+- It's never less food than would be requested without a sack size, unless it's refused as too large.
+
 **The boat**
 - Its day is refused exactly when it's before the count's or after the ship's.
 - Each suggested line arrives on that day, and is still good then.
@@ -162,7 +180,7 @@ printed. They don't show that the program never panics, or that it finishes.
 - A request is enough, if it arrives together on any morning up to its date and keeps until the ship.
   The estimate is made again with it, for each of those mornings and each place that its food could
   have in the expiry order. If one fell short, the program would panic and print no report. That
-  those runs stand for every use-by date is only tested.
+  those runs stand for every use-by date is only tested. A request in sacks is checked after rounding.
 - Python gives an islet where anyone lives some need of food and water.
 
 ## What's only tested
@@ -173,9 +191,11 @@ printed. They don't show that the program never panics, or that it finishes.
   fuel, and foods with the same date are used. Both are compared with that model. The one that's
   named is also in the request, and fills the day if the other would.
 - A request's size, and the quick search that finds it. Both are compared with that model.
-- That a request isn't excessive. With a litre or a kilogram less of anything, there's a delivery
-  morning and a use-by date with which people go short or can't cook in expiry order. With one kind
-  of food, they go short.
+- That a request without sacks isn't excessive. With a litre or a kilogram less of anything, there's
+  a delivery morning and a use-by date with which people go short or can't cook in expiry order. With
+  one kind of food, they go short.
+- How many sacks are requested, and their water and fuel. They're compared with that model, and a
+  larger sack that only adds leftovers adds no water or fuel.
 - What's spare, who's served, what's sent and who's still short. They're compared with a slow model
   that tries every amount, except where several amounts fit or a sender has to hold food back. Those
   have tests of their own.
