@@ -124,9 +124,9 @@ others at hand. So that time grows with the short islets, and with the square of
 | 40 such islets | over 5 minutes |
 
 ## What's proved
-The proofs start from an islet's goods and the transfers, once they've been read, and from the needs
-that Python gives for its people. They stop at each islet's figures, before those are sorted and
-printed. They don't show that the program never panics, or that it finishes.
+The proofs cover working out each islet's figures. Reading the file and the command line, the needs
+that Python gives, and sorting and printing the report are only tested. The proofs don't show that
+the program never panics, or that it finishes.
 
 **The accounts**
 - In every row, opening stock, less what's sent, plus what's received, equals what's used, spoiled
@@ -145,33 +145,33 @@ printed. They don't show that the program never panics, or that it finishes.
   left that evening couldn't cook a gram of it.
 - People use no more than the day takes, but for rounding. They only go short when the water at hand
   is gone, or there's no food at hand that they can cook.
-- Drinking water is named as the cause exactly when there's too little at hand. Otherwise food is,
-  exactly when all of it wouldn't fill the day.
+- The first shortage is put down to drinking water exactly when there's too little to drink. If
+  there's enough, it's put down to food exactly when the food at hand is too little even if cooked.
 
 **The new estimate**
-- It's exactly the first of those days on which people get too little to drink or eat. The search
-  for it runs at least to the ship. That it goes on to the end of 9999 is only tested.
+- It's exactly the number of days before people first get too little to drink or eat. The search
+  for that day runs at least to the ship. That it goes on to the end of 9999 is only tested.
 - It isn't too long. Any run of its days has enough drinking water and food in just the goods that
   have arrived and are in date during that run. So food that expires next week can't count for a
   month, nor a transfer for the days before it arrives.
-- It isn't too short. An islet gets at least as many days as its food could fill, each lot by its
-  use-by day, if it has the water to drink, and the water and fuel for its hardest food to cook, on
-  all those days. This bound allows for rounding. It leaves out transferred food that expires along
-  the way, and water and fuel that do. [src/bounds.stet](src/bounds.stet) has both bounds, and shows
-  that they leave Motu Iti no answer but 17 days.
+- It isn't too short. Say that an islet's food could fill some number of days, with each lot eaten
+  in date and a little over for rounding. It gets at least those days if it also has enough to drink,
+  and the water and fuel to cook any one of its foods for all of them. This doesn't count water, fuel
+  or transferred food that expires during those days. [src/bounds.stet](src/bounds.stet) shows that
+  this rule and the one above leave the example's Motu Iti no answer but 17 days.
 - An islet gets a request exactly when it wouldn't last until the ship, and it's for the day of the
   first shortage. That leaves out a request that's refused as too large.
 
 **Sacks**
 - Given a sack size, a request's food comes to whole sacks, and its weight is their count times that
-  size. Finding the size in the file, and printing the weight and the count, are only tested.
+  size. That it has no more sacks than it needs is only tested.
 - It's never less food than would be requested without a sack size, unless it's refused as too large.
 
 **The boat**
 - Its day is refused exactly when it's before the count's or after the ship's.
 - Each suggested line arrives on that day, and is still good then.
-- The atoll that's handed on for the report has just the file's transfers and then the suggested
-  lines.
+- The report under the suggestions counts the file's transfers, the suggested ones, and no others.
+  That it keeps the rest of the file, such as the stock, the people and the sack size, is only tested.
 
 ## What's checked on every run
 - Taken together, the suggestions cost no islet a day before the ship, and each islet that's sent
