@@ -46,3 +46,69 @@ says otherwise, each has the dates and foods of examples/atoll.json and an islet
 6. **Rounding portions up to a gram can cost a day and a sack.** 230 kg of rice is exactly 36 days'
    food. With ample water and fuel and a ship on 2027-02-13, the report gives 35 days and "NO, 1 day
    early", and requests a whole sack. Should a gap of a few grams count as a shortage?
+
+## 2027-01-08, at 6866dc4
+**One bug found.** This review looked where the one above didn't, and all of it was tried on the
+built program.
+
+- Requests whose food comes with two use-by dates, entered as transfers from a store. Of 5,791 drawn
+  requests, with 25 such deliveries each, 37 had one that fell short. That's the bug below.
+- With one kind of food, a litre or a kilogram less fell short for all 12,400 requested amounts.
+- 4,000 drawn boats, with up to 3,000 adults on an islet, extreme cooking needs, and empty or
+  whole-lot transfers. None panicked or took a second, and adding the suggestions to the file always
+  gave the report that was under them.
+- The Python side: editing the daily needs and building again, stray modules and `PYTHON*` settings,
+  an empty environment, a moved or linked program, no main.foreign, and 40 runs at once.
+- About 20 command lines, closed input and output, 50,000 lots on an islet (1.5 s), and a ship
+  mistyped as 2207 (1.7 s).
+
+### Bug: a request can fall short when its food comes with two use-by dates
+    {"date": "2027-01-08", "next_ship": "2027-02-07", "request_food": "rice",
+     "foods": [
+      {"name": "rice", "kcal_per_kg": 3600, "water_per_kg": 2, "fuel_per_kg": 0.1, "sack_kg": 25},
+      {"name": "milk powder", "kcal_per_kg": 5000, "water_per_kg": 7, "fuel_per_kg": 0},
+      {"name": "tinned fish", "kcal_per_kg": 2000, "water_per_kg": 0, "fuel_per_kg": 0}],
+     "islets": [
+      {"name": "Motu", "adults": 2, "children": 0, "under_fives": 0, "stock": [
+        {"item": "water", "amount": 20}, {"item": "fuel", "amount": 10},
+        {"item": "milk powder", "amount": 12, "use_by": "2027-12-31"},
+        {"item": "tinned fish", "amount": 30, "use_by": "2027-12-31"}]},
+      {"name": "Store", "adults": 0, "children": 0, "under_fives": 0, "stock": [
+        {"item": "water", "amount": 1000},
+        {"item": "rice", "amount": 20, "use_by": "2027-06-30"},
+        {"item": "rice", "amount": 5, "use_by": "2028-06-30"}]}]}
+
+Motu is told to request "273 L of water, 25 kg of rice (1 sack)", needed from 2027-01-10. Fill that
+from the store, with three transfers that arrive on 2027-01-08: 273 L of water, and both lots of rice.
+
+**The right answer** is a request with which Motu then lasts. All of it arrived together, in time,
+and keeps until the ship. That's all that NOTES.md's rule 7, README.md and the line under the
+requests ask for. None of them asks for a single date, and neighbours fill requests from what they have.
+
+**What the program did:** with those transfers, it says "2027-02-05, drinking water  NO, 2 days early",
+and asks for 11 L more. Delivered on 2027-01-10, it's 1 day early. With all 25 kg on one date, Motu
+lasted for each of seven dates, on all three mornings.
+
+It also happens in whole sacks, and without sacks, with just the dates and foods of
+examples/atoll.json. Each of these has ten adults, 30 L of fuel, breadfruit dated 2027-03-31 and fish
+dated 2029-01-31. The request arrives on 2027-01-08, and the islet is then "NO, 1 day early" for
+drinking water, though here only by a millilitre.
+
+| Water | Breadfruit | Fish | Request | Rice dated 2027-02-28 | Rice dated 2027-12-31 |
+|-|-|-|-|-|-|
+| 700 L | 40 kg | 130 kg | 470 L of water, 125 kg of rice (5 sacks of 25 kg) | 75 kg | 50 kg |
+| 900 L | 150 kg | 30 kg | 343 L of water, 134 kg of rice (no sack size) | 19 kg | 115 kg |
+
+### For the owner to decide
+These follow the tickets or NOTES.md, and go on from the list above, with the same dates and foods.
+The fish is dated 2028-12-08.
+
+7. **An islet that's a litre short sends nothing, however much else it has.** One with 100 adults,
+   8,999 L of water and 9,000 kg of fish would have over 5,000 kg left at the ship. Its neighbour has
+   two adults, 500 L of water and no food. `--boat 2027-01-08` suggests nothing, and says of both that
+   "too little is spare", so the neighbour has no food from the first day. Should the line say so when
+   the goods are there, but on an islet that's short of something else?
+8. **A request can be hundreds of times what would do.** Ten adults have 899 L of water, no fuel,
+   200 kg of rice (2027-09-30) and 400 kg of fish. One more litre lets them last, but the request is
+   385 L of water and 20 L of fuel, so that the rice is cooked first. Should the report also give the
+   least that lasts, for when a boat is small?
