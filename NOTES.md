@@ -1,9 +1,7 @@
 # Notes
 
 ## Open questions
-1. May rounding up to sacks raise a request's water and fuel? If the rice expires before an islet's
-   tins, the rest of the sack is cooked in their place, and that can use up the drinking water. For
-   now the request grows when the islet would otherwise go short, so that rule 7 holds.
+None.
 
 ## Rules that must always hold
 1. Opening stock always equals stock used, spoiled and left over.
@@ -53,7 +51,7 @@
   in it. So it needn't be the very least that lasts.
 - With a sack size, the request is worked out as without one, and its food is then rounded up. If a
   delivery of that would fall short, the request grows again in the same way, with its food kept in
-  whole sacks. So water and fuel are only added for what's used before the ship.
+  whole sacks. So water and fuel are only added for what's used before the ship, and never lowered.
 - `sack_kg` is written without a point, as the file's other whole numbers are, so 25.0 is refused.
 - Foods have no shelf life, and only lots have dates. The requested food is taken to keep until the
   ship.

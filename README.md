@@ -27,7 +27,11 @@ Building needs Python 3.11 and a C compiler. Keep the folder main.foreign beside
 Each islet's account of stock used, spoiled and left over follows, as in
 [examples/atoll.txt](examples/atoll.txt). A request is in whole litres and kilograms. It's enough if
 all of it arrives together, on any morning from the day of the count to the one that it's needed
-from, and keeps until the ship. It can be handed out as soon as it comes.
+from, and keeps until the ship. It can be handed out as soon as it comes. It needn't be the least
+that lasts.
+
+A gap of a few grams is a shortage. Each portion is rounded up to a gram, and its water and fuel to a
+millilitre, so rounding can cost a day.
 
 The exit code is 0 for any report, 1 for a mistake in the file, 2 if it can't be read or the command
 line is refused, and 3 if output was lost.
@@ -38,9 +42,10 @@ If the `request_food` has a `sack_kg`, each request's food is rounded up to whol
 
     Motu Iti   2027-01-25   150 kg of rice (6 sacks)
 
-No water or fuel is requested for food that will only be left over. But the rest of a sack may expire
-before the islet's own food, and be cooked in its place. If that would leave the islet short, the
-request has more water or fuel than it would without sacks.
+No water or fuel is added for the part of a sack that will only be left over. But the rest of a sack
+may be cooked in place of the islet's own food. If that would leave the islet short, the request has
+more water or fuel than it would without sacks. It never has less, even where a sack makes some of
+them needless.
 
 The requests under `--boat` are in sacks too. Stock, transfers and the boat's suggestions needn't be.
 
