@@ -10,8 +10,9 @@ None.
 4. Supplies on another islet never extend the estimate, unless a planned transfer has brought them.
 5. A day only counts if everyone has enough to drink and eat, with the water and fuel to cook it.
 6. The food that expires first is eaten first, as far as it can be cooked.
-7. If all that we're told to request arrives together, on any morning up to its date, and keeps until
-   the ship, we last until the ship.
+7. If just what we requested arrives together, on any morning up to its date, with one date on its
+   food, and keeps until the ship, we last until the ship. Nothing is promised for extra goods or
+   mixed use-by dates.
 8. Whatever an account shows as received has arrived by the day of the ship, and was still good when
    it arrived.
 9. No suggestion for the boat costs any islet a day before the ship, and each islet that's sent
@@ -21,7 +22,7 @@ None.
 11. A requested food that has a sack size always comes to whole sacks, and is never less than would
     be requested without one.
 12. The printed weight is always the printed count of sacks times the sack size.
-13. A file with no sack size gives exactly the output that it did before there were sacks.
+13. The rules for sacks change nothing in the output for a file with no sack size.
 
 ## Other rules
 - The daily needs are those in README.md. They cover eating and drinking only, and neither rain nor

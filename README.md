@@ -23,12 +23,18 @@ Building needs Python 3.11 and a C compiler. Keep the folder main.foreign beside
     Motu Iti   2027-01-25   142 kg of rice
     Fenua Loa  2027-02-01   729 L of water, 12 L of fuel
     Each request must arrive all together, by the morning of its date, and keep until the ship.
+    Extra goods or mixed use-by dates can leave an islet short. Enter them as transfers to check.
 
 Each islet's account of stock used, spoiled and left over follows, as in
 [examples/atoll.txt](examples/atoll.txt). A request is in whole litres and kilograms. It's enough if
-all of it arrives together, on any morning from the day of the count to the one that it's needed
-from, and keeps until the ship. It can be handed out as soon as it comes. It needn't be the least
-that lasts.
+just its amounts arrive together, on any morning from the day of the count to the one that it's needed
+from, with one use-by date on its food, and keep until the ship. It can be handed out as soon as it
+comes. It needn't be the least that lasts.
+
+Nothing is promised for any other delivery, so enter it as transfers to check. Extra fuel, for
+instance, can let people cook with their drinking water. And a count can't tell how a delivery will
+be split among dates. Mixed dates may fall short, for instance by rounding, or where the islet's water
+expires before the ship.
 
 A gap of a few grams is a shortage. Each portion is rounded up to a gram, and its water and fuel to a
 millilitre, so rounding can cost a day.

@@ -10,6 +10,7 @@ Islet      Needed from  Quantity to request
 Motu Iti   2027-01-25   142 kg of rice
 Fenua Loa  2027-02-01   729 L of water, 12 L of fuel
 Each request must arrive all together, by the morning of its date, and keep until the ship.
+Extra goods or mixed use-by dates can leave an islet short. Enter them as transfers to check.
 
 Motu Iti needs 42,000 kcal and 51.9 L to drink each day. Until the ship, with no request:
 Item             Opening  Sent  Received    Used  Spoiled  Left over

@@ -119,6 +119,7 @@ test "a request has the fuel that breadfruit would take if it came on the day of
     Islet      Needed from  Quantity to request
     Fenua Loa  2027-01-18   69 L of fuel
     Each request must arrive all together, by the morning of its date, and keep until the ship.
+    Extra goods or mixed use-by dates can leave an islet short. Enter them as transfers to check.
 
     Fenua Loa needs 70,000 kcal and 86.5 L to drink each day. Until the ship, with no request:
     Item              Opening  Sent  Received   Used  Spoiled  Left over
@@ -150,6 +151,7 @@ test "a request grows for a single delivery day between the count and its date" 
     Islet     Needed from  Quantity to request
     Motu Iti  2027-01-14   325 L of water, 7 L of fuel
     Each request must arrive all together, by the morning of its date, and keep until the ship.
+    Extra goods or mixed use-by dates can leave an islet short. Enter them as transfers to check.
 
     Motu Iti needs 23,000 kcal and 30 L to drink each day. Until the ship, with no request:
     Item              Opening  Sent  Received  Used  Spoiled  Left over
@@ -175,6 +177,7 @@ test "a request has the water for the rice that its fuel would cook if it came e
     Islet     Needed from  Quantity to request
     Motu Iti  2027-01-18   299 L of water, 9 L of fuel
     Each request must arrive all together, by the morning of its date, and keep until the ship.
+    Extra goods or mixed use-by dates can leave an islet short. Enter them as transfers to check.
 
     Motu Iti needs 23,000 kcal and 30 L to drink each day. Until the ship, with no request:
     Item              Opening  Sent  Received  Used  Spoiled  Left over
@@ -302,6 +305,7 @@ test "a boat helps on the morning of the first shortage, but not after it" {
     Islet     Needed from  Quantity to request
     Motu Iti  2027-01-25   142 kg of rice
     Each request must arrive all together, by the morning of its date, and keep until the ship.
+    Extra goods or mixed use-by dates can leave an islet short. Enter them as transfers to check.
 
     Motu Iti needs 42,000 kcal and 51.9 L to drink each day. Until the ship, with no request:
     Item             Opening  Sent  Received    Used  Spoiled  Left over
@@ -459,6 +463,7 @@ test "an islet that can be made to last is served before one that can only gain 
     Islet     Needed from  Quantity to request
     Motu Iti  2027-01-13   150 L of water
     Each request must arrive all together, by the morning of its date, and keep until the ship.
+    Extra goods or mixed use-by dates can leave an islet short. Enter them as transfers to check.
 
     Motu Iti needs 23,000 kcal and 30 L to drink each day. Until the ship, with no request:
     Item              Opening  Sent  Received  Used  Spoiled  Left over
@@ -568,6 +573,7 @@ test "two short islets don't swap" {
     Motu Iti   2027-01-13   150 L of water
     Fenua Loa  2027-01-16   2 L of fuel, 13 kg of rice
     Each request must arrive all together, by the morning of its date, and keep until the ship.
+    Extra goods or mixed use-by dates can leave an islet short. Enter them as transfers to check.
 
     Motu Iti needs 23,000 kcal and 30 L to drink each day. Until the ship, with no request:
     Item              Opening  Sent  Received  Used  Spoiled  Left over
@@ -663,6 +669,7 @@ test "each islet's request is rounded up to its own sacks" {
     Tepuka   2027-01-14   25 kg of rice (1 sack)
     Fualopa  2027-01-17   25 kg of rice (1 sack)
     Each request must arrive all together, by the morning of its date, and keep until the ship.
+    Extra goods or mixed use-by dates can leave an islet short. Enter them as transfers to check.
 
     Vasafua needs 23,000 kcal and 30 L to drink each day. Until the ship, with no request:
     Item       Opening  Sent  Received   Used  Spoiled  Left over
@@ -723,6 +730,7 @@ test "the requests under a boat are in sacks, but its suggestions aren't" {
     Islet   Needed from  Quantity to request
     Tepuka  2027-01-13   50 kg of rice (2 sacks)
     Each request must arrive all together, by the morning of its date, and keep until the ship.
+    Extra goods or mixed use-by dates can leave an islet short. Enter them as transfers to check.
 
     Tepuka needs 23,000 kcal and 30 L to drink each day. Until the ship, with no request:
     Item       Opening  Sent  Received   Used  Spoiled  Left over
@@ -739,4 +747,46 @@ test "the requests under a boat are in sacks, but its suggestions aren't" {
     Of the water used, 300 L is for drinking and 127.78 L for cooking.
 
     """
+}
+
+fn from_store(goods: [Text]) -> Text {
+  route = `"from": "Store", "to": "Motu", "arrives": "2027-01-08"`
+  goods.map(line => "\{{route}, {line.trim_prefix("\{")}").join(",")
+}
+
+// Motu has no fuel for its rice, and no water to spare for it. It asks for fish.
+fn beside_uncooked_rice(others: [Text] = [], transfers: Str = "") -> Text {
+  stock = [lot("water", 900), lot("rice", 200, "2027-01-18"), lot("tinned fish", 300, "2028-12-08")]
+  count_of("2027-02-07", [islet("Motu", stock, adults: 10)] + others, transfers)
+    .replace(`"request_food": "rice"`, `"request_food": "tinned fish"`)
+}
+
+test "a request comes with a warning about extra goods" {
+  expect report_on(beside_uncooked_rice()) == """
+    Stock counted on 2027-01-08. Next ship on 2027-02-07, in 30 days.
+    Old days are stock divided by use. New days allow for spoilage, cooking and transfers.
+
+    Islet  Old days  New days  First shortage    Lasts until the ship?
+    Motu         30        26  2027-02-03, food  NO, 4 days early
+
+    Islet  Needed from  Quantity to request
+    Motu   2027-02-03   45 kg of tinned fish
+    Each request must arrive all together, by the morning of its date, and keep until the ship.
+    Extra goods or mixed use-by dates can leave an islet short. Enter them as transfers to check.
+
+    Motu needs 23,000 kcal and 30 L to drink each day. Until the ship, with no request:
+    Item              Opening  Sent  Received  Used  Spoiled  Left over
+    water (L)             900     0         0   900        0          0
+    fuel (L)                0     0         0     0        0          0
+    rice (kg)             200     0         0     0      200          0
+    tinned fish (kg)      300     0         0   300        0          0
+    Of the water used, 900 L is for drinking and 0 L for cooking.
+
+    """
+}
+
+test "entering extra goods as transfers shows the harm that they do" {
+  sent = [lot("tinned fish", 45, "2028-12-08"), lot("fuel", 20)]
+  expect first_row(beside_uncooked_rice([islet("Store", sent, adults: 0)], from_store(sent)))
+    == "Motu 30 25 2027-02-02, drinking water NO, 5 days early"
 }

@@ -75,6 +75,7 @@ fn requests(atoll: Atoll, islets: [Outlook]) -> Text {
   if rows.size == 1 { return "Nothing needs to be requested.\n" }
   unicode.format_table(rows, [])
     + "Each request must arrive all together, by the morning of its date, and keep until the ship.\n"
+    + "Extra goods or mixed use-by dates can leave an islet short. Enter them as transfers to check.\n"
 }
 
 fn stock_accounts(islet: Outlook) -> Text {

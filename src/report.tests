@@ -129,8 +129,10 @@ fn printed(count: Count) -> List<List<Text>> {
   text.split_text("\n\n").map(section => section.lines().map(line => line.words().list().join(" ")))
 }
 
-const terms: Text =
-  "Each request must arrive all together, by the morning of its date, and keep until the ship."
+const terms: List<Text> = [
+  "Each request must arrive all together, by the morning of its date, and keep until the ship.",
+  "Extra goods or mixed use-by dates can leave an islet short. Enter them as transfers to check.",
+]
 
 test "both estimates, the date, the cause, the verdict and the request are right" (drawn: Count) {
   count = drawn.in_time()
@@ -140,7 +142,7 @@ test "both estimates, the date, the cause, the verdict and the request are right
   if islets[0].days >= count.ship {
     expect sections[2] == ["Nothing needs to be requested."]
   } else {
-    expect sections[2][1..] == islets.filter_map(islet => islet.request) + [terms]
+    expect sections[2][1..] == islets.filter_map(islet => islet.request) + terms
   }
 }
 
