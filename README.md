@@ -69,7 +69,7 @@ count's to the ship's.
     The report below counts them as planned.
 
 An islet that's still short gets a line that says whether the boat comes too late or too little is
-spare. The usual report follows, with requests for what's still lacking, as in
+spare on the islets that last. The usual report follows, with requests for what's still lacking, as in
 [examples/boat.txt](examples/boat.txt). The file is never changed. To adopt the suggestions, add all
 of them, in order, to the end of its `transfers`, and it will give that same report.
 

@@ -449,7 +449,7 @@ test "an islet that can be made to last is served before one that can only gain 
     Fale   Motu Iti   40 L of water  -
     Store  Motu Iti   50 L of water  -
     The report below counts them as planned.
-    Motu Iti is still short: too little is spare.
+    Motu Iti is still short: too little is spare on the islets that last.
 
     Stock counted on 2027-01-08. Next ship on 2027-01-18, in 10 days.
     Old days are stock divided by use. New days allow for spoilage, cooking and transfers.
@@ -558,8 +558,8 @@ test "two short islets don't swap" {
   ]
   expect report_with_boat(count_of("2027-01-18", islets), january(9)) == """
     No transfers are suggested.
-    Motu Iti is still short: too little is spare.
-    Fenua Loa is still short: too little is spare.
+    Motu Iti is still short: too little is spare on the islets that last.
+    Fenua Loa is still short: too little is spare on the islets that last.
 
     Stock counted on 2027-01-08. Next ship on 2027-01-18, in 10 days.
     Old days are stock divided by use. New days allow for spoilage, cooking and transfers.
@@ -718,7 +718,7 @@ test "the requests under a boat are in sacks, but its suggestions aren't" {
     From  To      Quantity       Use by
     Fale  Tepuka  12 kg of rice  2027-09-30
     The report below counts them as planned.
-    Tepuka is still short: too little is spare.
+    Tepuka is still short: too little is spare on the islets that last.
 
     Stock counted on 2027-01-08. Next ship on 2027-01-18, in 10 days.
     Old days are stock divided by use. New days allow for spoilage, cooking and transfers.
@@ -789,4 +789,41 @@ test "entering extra goods as transfers shows the harm that they do" {
   sent = [lot("tinned fish", 45, "2028-12-08"), lot("fuel", 20)]
   expect first_row(beside_uncooked_rice([islet("Store", sent, adults: 0)], from_store(sent)))
     == "Motu 30 25 2027-02-02, drinking water NO, 5 days early"
+}
+
+test "an islet that's a litre short sends nothing, and the reason allows for that" {
+  fale = islet("Fale", [lot("water", 8999), lot("tinned fish", 9000, "2028-12-08")], adults: 100)
+  motu = islet("Motu", [lot("water", 500)], adults: 2)
+  expect report_with_boat(count_of("2027-02-07", [fale, motu]), january(8)) == """
+    No transfers are suggested.
+    Motu is still short: too little is spare on the islets that last.
+    Fale is still short: too little is spare on the islets that last.
+
+    Stock counted on 2027-01-08. Next ship on 2027-02-07, in 30 days.
+    Old days are stock divided by use. New days allow for spoilage, cooking and transfers.
+
+    Islet  Old days  New days  First shortage              Lasts until the ship?
+    Motu          0         0  2027-01-08, food            NO, 30 days early
+    Fale         29        29  2027-02-06, drinking water  NO, 1 day early
+
+    Islet  Needed from  Quantity to request
+    Motu   2027-01-08   4 L of fuel, 39 kg of rice
+    Fale   2027-02-06   1 L of water
+    Each request must arrive all together, by the morning of its date, and keep until the ship.
+    Extra goods or mixed use-by dates can leave an islet short. Enter them as transfers to check.
+
+    Motu needs 4,600 kcal and 6 L to drink each day. Until the ship, with no request:
+    Item       Opening  Sent  Received  Used  Spoiled  Left over
+    water (L)      500     0         0   180        0        320
+    fuel (L)         0     0         0     0        0          0
+    Of the water used, 180 L is for drinking and 0 L for cooking.
+
+    Fale needs 230,000 kcal and 300 L to drink each day. Until the ship, with no request:
+    Item              Opening  Sent  Received   Used  Spoiled  Left over
+    water (L)           8,999     0         0  8,999        0          0
+    fuel (L)                0     0         0      0        0          0
+    tinned fish (kg)    9,000     0         0  3,450        0      5,550
+    Of the water used, 8,999 L is for drinking and 0 L for cooking.
+
+    """
 }

@@ -123,8 +123,12 @@ fn suggested_transfers(suggested: Suggestions) -> Text {
 pub fn write_suggestions(suggested: Suggestions) -> Text {
   var text = suggested_transfers(suggested)
   for islet in suggested.still_short {
-    is_too_late = islet.first_shortage < suggested.day
-    reason = if is_too_late { "the boat comes too late" } else { "too little is spare" }
+    reason = if islet.first_shortage < suggested.day {
+      "the boat comes too late"
+    } else {
+      "too little is spare on the islets that last"
+    }
+
     text.add("{islet.name} is still short: {reason}.\n")
   }
 
