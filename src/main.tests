@@ -90,13 +90,14 @@ fn islet(name: Str, stock: [Text], adults: Int, children: Int = 0, under_fives: 
     """
 }
 
-// A count with the example's date and foods.
+// A count with the example's date and foods, and milk powder.
 fn count_of(ship: Str, islets: [Text], transfers: Str = "") -> Text {
   """
     \{"date": "2027-01-08", "next_ship": "{ship}", "request_food": "rice", "foods": [
        \{"name": "rice", "kcal_per_kg": 3600, "water_per_kg": 2, "fuel_per_kg": 0.1},
        \{"name": "breadfruit", "kcal_per_kg": 1000, "water_per_kg": 0.5, "fuel_per_kg": 0.05},
-       \{"name": "tinned fish", "kcal_per_kg": 2000, "water_per_kg": 0, "fuel_per_kg": 0}],
+       \{"name": "tinned fish", "kcal_per_kg": 2000, "water_per_kg": 0, "fuel_per_kg": 0},
+       \{"name": "milk powder", "kcal_per_kg": 5000, "water_per_kg": 7, "fuel_per_kg": 0}],
      "islets": [{islets.join(",")}], "transfers": [{transfers}]}
     """
 }
@@ -824,6 +825,111 @@ test "an islet that's a litre short sends nothing, and the reason allows for tha
     fuel (L)                0     0         0      0        0          0
     tinned fish (kg)    9,000     0         0  3,450        0      5,550
     Of the water used, 8,999 L is for drinking and 0 L for cooking.
+
+    """
+}
+
+fn rice_of_two_dates() -> List<Text> {
+  [lot("rice", 20, "2027-06-30"), lot("rice", 5, "2028-06-30")]
+}
+
+// Motu takes the most water if it eats its milk, then the rice, and its fish last.
+fn with_milk_and_fish(transfers: Str = "") -> Text {
+  motu = [
+    lot("water", 20),
+    lot("fuel", 10),
+    lot("milk powder", 12, "2027-12-31"),
+    lot("tinned fish", 30, "2027-12-31"),
+  ]
+  store = [lot("water", 1000)] + rice_of_two_dates()
+  islets = [islet("Motu", motu, adults: 2), islet("Store", store, adults: 0)]
+  with_sack(count_of("2027-02-07", islets, transfers), "rice", 25)
+}
+
+test "a request has the water for its rice to be eaten between two lots of one date" {
+  expect report_on(with_milk_and_fish()) == """
+    Stock counted on 2027-01-08. Next ship on 2027-02-07, in 30 days.
+    Old days are stock divided by use. New days allow for spoilage, cooking and transfers.
+
+    Islet  Old days  New days  First shortage              Lasts until the ship?
+    Motu          3         2  2027-01-10, drinking water  NO, 28 days early
+    Store         -         -  nobody lives here           yes
+
+    Islet  Needed from  Quantity to request
+    Motu   2027-01-10   286 L of water, 25 kg of rice (1 sack)
+    Each request must arrive all together, by the morning of its date, and keep until the ship.
+    Extra goods or mixed use-by dates can leave an islet short. Enter them as transfers to check.
+
+    Motu needs 4,600 kcal and 6 L to drink each day. Until the ship, with no request:
+    Item              Opening  Sent  Received   Used  Spoiled  Left over
+    water (L)              20     0         0     20        0          0
+    fuel (L)               10     0         0      0        0         10
+    milk powder (kg)       12     0         0  1.142        0     10.858
+    tinned fish (kg)       30     0         0     30        0          0
+    Of the water used, 12.006 L is for drinking and 7.994 L for cooking.
+
+    Store needs 0 kcal and 0 L to drink each day. Until the ship, with no request:
+    Item       Opening  Sent  Received  Used  Spoiled  Left over
+    water (L)    1,000     0         0     0        0      1,000
+    fuel (L)         0     0         0     0        0          0
+    rice (kg)       25     0         0     0        0         25
+    Of the water used, 0 L is for drinking and 0 L for cooking.
+
+    """
+}
+
+test "that request lasts when it's filled from the store's two lots of rice" {
+  sent = [lot("water", 286)] + rice_of_two_dates()
+  expect report_on(with_milk_and_fish(from_store(sent))) == """
+    Stock counted on 2027-01-08. Next ship on 2027-02-07, in 30 days.
+    Old days are stock divided by use. New days allow for spoilage, cooking and transfers.
+
+    Islet  Old days  New days  First shortage              Lasts until the ship?
+    Motu          3        30  2027-02-07, drinking water  yes
+    Store         -         -  nobody lives here           yes
+
+    Nothing needs to be requested.
+
+    Motu needs 4,600 kcal and 6 L to drink each day. Until the ship, with no request:
+    Item              Opening  Sent  Received   Used  Spoiled  Left over
+    water (L)              20     0       286    304        0          2
+    fuel (L)               10     0         0  2.003        0      7.997
+    milk powder (kg)       12     0         0     12        0          0
+    tinned fish (kg)       30     0         0  3.008        0     26.992
+    rice (kg)               0     0        25     20        0          5
+    Of the water used, 180 L is for drinking and 124 L for cooking.
+
+    Store needs 0 kcal and 0 L to drink each day. Until the ship, with no request:
+    Item       Opening  Sent  Received  Used  Spoiled  Left over
+    water (L)    1,000   286         0     0        0        714
+    fuel (L)         0     0         0     0        0          0
+    rice (kg)       25    25         0     0        0          0
+    Of the water used, 0 L is for drinking and 0 L for cooking.
+
+    """
+}
+
+test "a request has the water for its rice to be eaten ahead of fish dated the eve of the ship" {
+  stock = [lot("water", 900), lot("fuel", 30), lot("tinned fish", 300, "2027-02-06")]
+  loose = count_of("2027-02-07", [islet("Motu", stock, adults: 10)])
+  expect report_on(with_sack(loose, "rice", 25)) == """
+    Stock counted on 2027-01-08. Next ship on 2027-02-07, in 30 days.
+    Old days are stock divided by use. New days allow for spoilage, cooking and transfers.
+
+    Islet  Old days  New days  First shortage    Lasts until the ship?
+    Motu         26        26  2027-02-03, food  NO, 4 days early
+
+    Islet  Needed from  Quantity to request
+    Motu   2027-02-03   100 L of water, 50 kg of rice (2 sacks)
+    Each request must arrive all together, by the morning of its date, and keep until the ship.
+    Extra goods or mixed use-by dates can leave an islet short. Enter them as transfers to check.
+
+    Motu needs 23,000 kcal and 30 L to drink each day. Until the ship, with no request:
+    Item              Opening  Sent  Received  Used  Spoiled  Left over
+    water (L)             900     0         0   900        0          0
+    fuel (L)               30     0         0     0        0         30
+    tinned fish (kg)      300     0         0   300        0          0
+    Of the water used, 900 L is for drinking and 0 L for cooking.
 
     """
 }
