@@ -258,6 +258,40 @@ test "a request is enough on whichever morning it comes, up to its date" (
   for delivery in deliveries(asked, ship) { expect follow(ship, needs, stock + delivery).0 is none }
 }
 
+// Three foods keep until the ship, on day 5. They have just two dates to share, and one is its eve.
+data Tied { foods: [Keeping; 3], water: Small, is_water_dated: Bool, fuel: Small }
+data Keeping { kind: Kind, units: Small, expires_on_eve: Bool }
+
+const tied_ship = 5
+const tied_needs = Needs { kcal: 2000, drinking_ml: 900 }
+
+fn Tied.stock(self) -> List<Goods> {
+  @foods.map(lot => {
+    fixtures.goods(:food(lot.kind.food()), lot.units * 300, if lot.expires_on_eve { 4 } else { 6 })
+  })
+    + [
+      fixtures.goods(:water, @water * 900, if @is_water_dated { 2 } else { none }),
+      fixtures.goods(:fuel, @fuel * 300),
+    ]
+}
+
+test "a request is enough wherever its food is listed among lots that share a date" (
+  tied: Tied,
+  kind: Kind,
+) {
+  stock = tied.stock()
+  sack_kg: SackKg? = each(none, 3)
+  asked = request.to_last_until(tied_ship, tied_needs, stock, kind.food(), sack_kg) else return
+  for day in 0..=asked.day {
+    for use_by in 4..=7 {
+      for at in 0..=tied.foods.size {
+        supplied = stock[..at] + delivered(Request { ..asked, day }, use_by) + stock[at..]
+        expect follow(tied_ship, tied_needs, supplied).0 == none
+      }
+    }
+  }
+}
+
 // While a delivery from the morning `first` on falls short, takes the earliest, and adds what
 // people would use of an unlimited offer that came with it.
 pub fn grow(edit asked: Request, first: Int, ship: Int, needs: Needs, stock: [Goods]) {
