@@ -1,7 +1,9 @@
 # Notes
 
 ## Open questions
-None.
+1. Should a request in sacks grow when only the loose one falls short among lots of one date? "Other
+   requests stay as they are" says no, and "sacks never lower water and fuel" says yes. For now it's
+   raised to the loose one, and made enough again.
 
 ## Rules that must always hold
 1. Opening stock always equals stock used, spoiled and left over.
@@ -11,8 +13,8 @@ None.
 5. A day only counts if everyone has enough to drink and eat, with the water and fuel to cook it.
 6. The food that expires first is eaten first, as far as it can be cooked.
 7. If just what we requested arrives together, on any morning up to its date, with one date on its
-   food, and keeps until the ship, we last until the ship. Nothing is promised for extra goods or
-   mixed use-by dates.
+   food, and keeps until the ship, we last, wherever that food is eaten among our lots of that date.
+   Nothing is promised for extra goods or mixed use-by dates.
 8. Whatever an account shows as received has arrived by the day of the ship, and was still good when
    it arrived.
 9. No suggestion for the boat costs any islet a day before the ship, and each islet that's sent
@@ -36,8 +38,7 @@ None.
   only named if there's enough food to fill the day, were it cooked. If more of just one of them
   that morning would fill the day, that one is named. Otherwise it's what the first uncooked food
   lacked when its turn came, and water if it lacked both.
-- Lots with the same use-by date are used in the file's order, with an islet's own before transfers,
-  and requested goods last.
+- Lots with the same use-by date are used in the file's order, with an islet's own before transfers.
 - Portions are rounded up to a gram, and the water and fuel for each to a millilitre.
 - The old estimate gets all that was counted on the islet, expired or not, and no transfers.
 - An islet can only send what was counted on it. Enter a relay as one transfer, from end to end.
@@ -48,11 +49,13 @@ None.
   morning too. While a delivery falls short, the request grows by what the islet would use of an
   unlimited offer on that morning, rounded up to whole litres and kilograms. The earliest morning is
   taken first, with no use-by date and then with each date from the eve of the ship on.
+- That's done first with the food eaten after the islet's lots of its date. It's then done again with
+  every place among them, from first to last, so a request that's enough in those doesn't change.
 - A request includes the water and fuel to cook in expiry order, wherever the requested food falls
   in it. So it needn't be the very least that lasts.
-- With a sack size, the request is worked out as without one, and its food is then rounded up. If a
-  delivery of that would fall short, the request grows again in the same way, with its food kept in
-  whole sacks. So water and fuel are only added for what's used before the ship, and never lowered.
+- With a sack size, the food is rounded up between those two steps, and the first is repeated. Each
+  amount is then raised to what would be requested without sacks, if it's less. Whenever the request
+  grows, its food is kept in whole sacks.
 - `sack_kg` is written without a point, as the file's other whole numbers are, so 25.0 is refused.
 - Foods have no shelf life, and only lots have dates. The requested food is taken to keep until the
   ship.

@@ -755,11 +755,14 @@ fn from_store(goods: [Text]) -> Text {
   goods.map(line => "\{{route}, {line.trim_prefix("\{")}").join(",")
 }
 
-// Motu has no fuel for its rice, and no water to spare for it. It asks for fish.
+fn asking_for_fish(source: Str) -> Text {
+  source.replace(`"request_food": "rice"`, `"request_food": "tinned fish"`)
+}
+
+// Motu has no fuel for its rice, and no water to spare for it.
 fn beside_uncooked_rice(others: [Text] = [], transfers: Str = "") -> Text {
   stock = [lot("water", 900), lot("rice", 200, "2027-01-18"), lot("tinned fish", 300, "2028-12-08")]
-  count_of("2027-02-07", [islet("Motu", stock, adults: 10)] + others, transfers)
-    .replace(`"request_food": "rice"`, `"request_food": "tinned fish"`)
+  asking_for_fish(count_of("2027-02-07", [islet("Motu", stock, adults: 10)] + others, transfers))
 }
 
 test "a request comes with a warning about extra goods" {
@@ -932,4 +935,41 @@ test "a request has the water for its rice to be eaten ahead of fish dated the e
     Of the water used, 900 L is for drinking and 0 L for cooking.
 
     """
+}
+
+// Returns what the only islet of a count is told to request.
+fn only_request(source: Str) -> Text { report_on(source).lines()[7].words().list()[2..].join(" ") }
+
+test "a request that's enough in every place doesn't grow" {
+  // Cooking the rice ahead of the breadfruit could use 15 L, but people last on the fish instead.
+  stock = [
+    lot("water", 32),
+    lot("fuel", 11),
+    lot("tinned fish", 2, "2027-02-27"),
+    lot("breadfruit", 10, "2027-01-18"),
+  ]
+  expect only_request(count_of("2027-01-19", [islet("Motu", stock, adults: 1)]))
+    == "14 L of water, 4 kg of rice"
+}
+
+test "a request in sacks keeps the water that its dates called for" {
+  stock = [
+    lot("water", 11),
+    lot("breadfruit", 2, "2027-01-11"),
+    lot("tinned fish", 2, "2027-01-12"),
+  ]
+  loose = count_of("2027-01-12", [islet("Motu", stock, adults: 1)])
+  expect only_request(loose) == "5 L of water, 1 L of fuel, 1 kg of rice"
+  expect only_request(with_sack(loose, "rice", 25))
+    == "7 L of water, 1 L of fuel, 25 kg of rice (1 sack)"
+}
+
+test "a sack never lowers a request's water, even where it makes some needless" {
+  // Eaten first, loose fish puts off the milk until the islet's water has expired. A sack replaces
+  // it.
+  stock = [lot("water", 30, "2027-01-09"), lot("water", 11), lot("milk powder", 2, "2027-01-16")]
+  loose = asking_for_fish(count_of("2027-01-17", [islet("Motu", stock, adults: 1)]))
+  expect only_request(loose) == "23 L of water, 6 kg of tinned fish"
+  expect only_request(with_sack(loose, "tinned fish", 25))
+    == "23 L of water, 25 kg of tinned fish (1 sack)"
 }

@@ -51,6 +51,8 @@ fn by_expiry(stock: [Goods]) -> List<Int> {
 
 // Pours a millilitre at a time, and returns whether there was enough.
 fn pour(edit stock: [Goods], item: Item, ml: Int, day: Int) -> Bool {
+  if ml == 0 { return true }
+
   var poured = 0
   for i in by_expiry(stock) {
     while poured < ml and stock[i].batch.item == item and is_at_hand(stock[i], day) {
@@ -67,6 +69,7 @@ fn eat(edit stock: [Goods], wanted: Int, day: Int) -> (Bool, Lack?) {
   var energy = 0
   var first_lack: Lack? = none
   for i in by_expiry(stock) {
+    if energy >= wanted or not is_at_hand(stock[i], day) { continue }
     :food(food) = copy stock[i].batch.item else continue
     water = at_hand(stock, :water, day)
     fuel = at_hand(stock, :fuel, day)
@@ -227,11 +230,24 @@ test "a request is enough whatever its use-by date, if it keeps until the ship" 
   }
 }
 
-// Returns each way that the request could come: by morning, and then by use-by date.
-fn deliveries(asked: Request, ship: Int) -> List<List<Goods>> {
-  var all = List<List<Goods>>()
+// The islet's stock with a request that came on this day, and whether that's listed last.
+data Delivery { day: Int, is_last: Bool, stock: List<Goods> }
+
+// Returns each way that the request could come: by morning, then by use-by date, and then by its
+// place among the foods of that date.
+fn deliveries(asked: Request, ship: Int, stock: [Goods]) -> List<Delivery> {
+  var all = List<Delivery>()
   for day in 0..=asked.day {
-    for use_by in dates_that_keep(ship) { all.push(delivered(Request { ..asked, day }, use_by)) }
+    for use_by in dates_that_keep(ship) {
+      goods = delivered(Request { ..asked, day }, use_by)
+      for at, own in stock {
+        if own.batch.item is :food(_) and own.batch.use_by == use_by {
+          all.push(Delivery { day, is_last: false, stock: stock[..at] + goods + stock[at..] })
+        }
+      }
+
+      all.push(Delivery { day, is_last: true, stock: stock + goods })
+    }
   }
 
   all
@@ -255,7 +271,7 @@ test "a request is enough on whichever morning it comes, up to its date" (
   stock = with_reserves(lines, days_of_water, kcal)
   needs = Needs { kcal: kcal * 200, drinking_ml: 900 }
   asked = request.to_last_until(ship, needs, stock, kind.food()) else return
-  for delivery in deliveries(asked, ship) { expect follow(ship, needs, stock + delivery).0 is none }
+  for way in deliveries(asked, ship, stock) { expect follow(ship, needs, way.stock).0 is none }
 }
 
 // Three foods keep until the ship, on day 5. They have just two dates to share, and one is its eve.
@@ -292,15 +308,20 @@ test "a request is enough wherever its food is listed among lots that share a da
   }
 }
 
-// While a delivery from the morning `first` on falls short, takes the earliest, and adds what
-// people would use of an unlimited offer that came with it.
-pub fn grow(edit asked: Request, first: Int, ship: Int, needs: Needs, stock: [Goods]) {
+// While one of the chosen deliveries falls short, takes the earliest, and adds what people would
+// use of an unlimited offer that came with it.
+fn grow_for(
+  edit asked: Request,
+  ship: Int,
+  needs: Needs,
+  stock: [Goods],
+  is_chosen: fn(Delivery) -> Bool,
+) {
   loop {
-    ways = deliveries(asked, ship).filter(delivery => delivery[0].arrives >= first)
-    short =
-      ways.first_where(delivery => follow(ship, needs, stock + delivery).0 is not none) else return
-    offer = plenty_of([:water, :fuel, :food(asked.food)], short[0].arrives)
-    (_, unused) = follow(ship, needs, stock + short + offer)
+    ways = deliveries(asked, ship, stock).filter(is_chosen)
+    short = ways.first_where(way => follow(ship, needs, way.stock).0 is not none) else return
+    offer = plenty_of([:water, :fuel, :food(asked.food)], short.day)
+    (_, unused) = follow(ship, needs, short.stock + offer)
     more =
       [0, 1, 2].map(i => (offer[i].amount - unused.last_items(3)[i].amount + 999) / 1000 * 1000)
     asked.water += more[0]
@@ -314,11 +335,40 @@ fn fill_last_sack(edit asked: Request) {
   while asked.grams / 1000 % (asked.sack_kg else 1) != 0 { asked.grams += 1000 }
 }
 
-// Turns a finished request into one for sacks, which grows again if people would go short.
-pub fn pack(edit asked: Request, sack_kg: SackKg, ship: Int, needs: Needs, stock: [Goods]) {
+// Grows the request for its own morning, and then for all of them.
+fn grown(take asked: Request, ship: Int, needs: Needs, stock: [Goods], anywhere: Bool) -> Request {
+  for first in [asked.day, 0] {
+    grow_for(edit asked, ship, needs, stock, way => way.day >= first and (anywhere or way.is_last))
+  }
+
+  asked
+}
+
+// Returns the request of an islet that's short from `day`. It's made enough for each date, and so
+// again in any sacks. Then it grows if a place among the lots of one date falls short.
+pub fn request_from(
+  day: Int,
+  ship: Int,
+  needs: Needs,
+  stock: [Goods],
+  food: Food,
+  sack_kg: SackKg? = none,
+) -> Request {
+  nothing = Request { day, water: 0, fuel: 0, food, grams: 0 }
+  var asked = grown(nothing, ship, needs, stock, anywhere: false)
+  loose = grown(asked, ship, needs, stock, anywhere: true)
+  if sack_kg is none { return loose }
+
   asked.sack_kg = sack_kg
   fill_last_sack(edit asked)
-  for first in [asked.day, 0] { grow(edit asked, first, ship, needs, stock) }
+  asked = grown(asked, ship, needs, stock, anywhere: false)
+
+  // Sacks never lower anything.
+  while asked.water < loose.water { asked.water += 1000 }
+  while asked.fuel < loose.fuel { asked.fuel += 1000 }
+  while asked.grams < loose.grams { asked.grams += 1000 }
+  fill_last_sack(edit asked)
+  grown(asked, ship, needs, stock, anywhere: true)
 }
 
 test "a request grows for early deliveries just as the model's does" (
@@ -331,9 +381,14 @@ test "a request grows for early deliveries just as the model's does" (
   stock = with_reserves(lines, days_of_water, kcal)
   needs = Needs { kcal: kcal * 200, drinking_ml: 900 }
   asked = request.to_last_until(ship, needs, stock, kind.food()) else return
-  var expected = Request { day: asked.day, water: 0, fuel: 0, food: kind.food(), grams: 0 }
-  for first in [asked.day, 0] { grow(edit expected, first, ship, needs, stock) }
-  expect asked == expected
+  expect asked == request_from(asked.day, ship, needs, stock, kind.food())
+}
+
+test "so it does for lots that share a date" (tied: Tied, kind: Kind) {
+  stock = tied.stock()
+  sack_kg: SackKg? = each(none, 3)
+  asked = request.to_last_until(tied_ship, tied_needs, stock, kind.food(), sack_kg) else return
+  expect asked == request_from(asked.day, tied_ship, tied_needs, stock, kind.food(), sack_kg)
 }
 
 fn check_in_sacks(ship: Size, needs: Needs, stock: [Goods], kind: Kind) {
@@ -344,9 +399,7 @@ fn check_in_sacks(ship: Size, needs: Needs, stock: [Goods], kind: Kind) {
   expect asked.grams >= loose.grams and asked.grams % (sack_kg * 1000) == 0
 
   // The model only stops once it lasts with every delivery.
-  var expected = copy loose
-  pack(edit expected, sack_kg, ship, needs, stock)
-  expect asked == expected
+  expect asked == request_from(asked.day, ship, needs, stock, kind.food(), sack_kg)
 
   // These people can't eat 100 kg before the ship, so a larger sack only adds leftovers.
   if sack_kg == 100 {
@@ -483,12 +536,12 @@ test "with any less than the request, people go short or can't cook in expiry or
   needs = Needs { kcal: kcal * each(3, 40), drinking_ml: 9 }
   asked = request.to_last_until(ship, needs, stock, kind.food()) else return
   for less in smaller_requests(asked) {
-    (smaller, whole) = (deliveries(less, ship), deliveries(asked, ship))
+    (smaller, whole) = (deliveries(less, ship, stock), deliveries(asked, ship, stock))
     expect List.filled_by(whole.size, i => i).any(i => {
-      with_less = stock + smaller[i]
+      with_less = smaller[i].stock
       follow(ship, needs, with_less).0 is not none
         or (less.grams == asked.grams
-          and menu(ship, needs, with_less) != menu(ship, needs, stock + whole[i]))
+          and menu(ship, needs, with_less) != menu(ship, needs, whole[i].stock))
     })
   }
 }

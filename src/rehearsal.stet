@@ -22,7 +22,12 @@ pub fn Rehearsal.new(needs: Needs, stock: [Goods]) -> Rehearsal {
 
 fn expiry(goods: Goods) -> Day { goods.batch.use_by else Int.max_value() }
 
-fn Rehearsal.add(edit self, stock: [Goods]) {
+fn are_foods_of_one_date(a: Goods, b: Goods) -> Bool {
+  a.batch.item is :food(_) and b.batch.item is :food(_) and expiry(a) == expiry(b)
+}
+
+// `ahead_of` is the end of the islet's stock. New food is eaten before any of that with its date.
+fn Rehearsal.add(edit self, stock: [Goods], ahead_of: [Goods] = []) {
   for goods in stock {
     edit shelf = match goods.batch.item {
       :water => @water
@@ -30,7 +35,8 @@ fn Rehearsal.add(edit self, stock: [Goods]) {
       :food(_) => @foods
     }
 
-    shelf.insert(shelf.partition_point(lot => expiry(lot.goods) <= expiry(goods)), Lot(goods))
+    last = shelf.partition_point(lot => expiry(lot.goods) <= expiry(goods))
+    shelf.insert(last - ahead_of.count(other => are_foods_of_one_date(goods, other)), Lot(goods))
   }
 }
 
@@ -57,12 +63,12 @@ pub fn Rehearsal.live_until(edit self, end: Day) -> Bool {
 }
 
 // Returns the days that the islet would have with the delivery, counting no further than the ship.
-pub fn Rehearsal.days_with(self, delivery: [Goods], ship: Day) -> Day {
+pub fn Rehearsal.days_with(self, delivery: [Goods], ship: Day, ahead_of: [Goods] = []) -> Day {
   var supplied = copy self
-  supplied.add(delivery)
+  supplied.add(delivery, ahead_of)
   if supplied.live_until(ship) { ship } else { supplied.day }
 }
 
-pub fn Rehearsal.lasts_with(self, delivery: [Goods], ship: Day) -> Bool {
-  @days_with(delivery, ship) == ship
+pub fn Rehearsal.lasts_with(self, delivery: [Goods], ship: Day, ahead_of: [Goods] = []) -> Bool {
+  @days_with(delivery, ship, ahead_of) == ship
 }

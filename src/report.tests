@@ -3,7 +3,6 @@ import ./counts { Count, Line, Place, Stocked, date_on, decimal }
 import ./fixtures
 import ./larder { Lack }
 import ./model
-import ./request { Request }
 import ./supplies { Food, Needs }
 
 fn item_of(stocked: Stocked) -> Item {
@@ -81,16 +80,11 @@ fn expected_of_shortage(count: Count, place: Place, days: Int, lack: Lack) -> Ex
   }
 }
 
-// It's what people would use from this day on if they could have all they wanted, rounded up. It
-// grows in the same way for any use-by date with which they'd still go short, and then for any
-// earlier morning. Last, its food is put in any sacks.
 fn expected_request(count: Count, place: Place, day: Int) -> Text {
   :food(food) = item_of(count.request_food()) else panic("it's rice or fish")
-  var asked = Request { day, water: 0, fuel: 0, food, grams: 0 }
   (needs, stock) = (needs_of(count, place), supplies_of(count, place))
-  for first in [day, 0] { model.grow(edit asked, first, count.ship, needs, stock) }
   sack_kg = count.sack_kg(count.request_food())
-  if sack_kg is some(kg) { model.pack(edit asked, kg, count.ship, needs, stock) }
+  asked = model.request_from(day, count.ship, needs, stock, food, sack_kg)
 
   var parts = List<Text>()
   amounts = [asked.water, asked.fuel, asked.grams]

@@ -13,24 +13,30 @@ pub data Request {
   sack_kg: SackKg? = none,  // It's none if the food is sold loose.
 }
 
-// The morning on which a request really comes, and the date that's on it.
-data Delivery { day: Day, use_by: Day? = none }
+// The requested food has this date, and is listed after the first `at` of the islet's goods. That
+// decides when it's cooked, and so what water and fuel it takes.
+data Place { use_by: Day?, at: Size }
+
+// The morning on which a request really comes, and its place in the expiry order.
+data Delivery { day: Day, place: Place }
 
 // It would take more than `max_amount` of something.
 pub data TooLarge {}
 
-fn Request.delivered(self, delivery: Delivery) -> List<Goods> {
-  claim every goods in result {
-    goods.arrives == delivery.day and goods.batch.use_by == delivery.use_by
-  }
+fn Request.delivered(self, day: Day, use_by: Day?) -> List<Goods> {
+  claim every goods in result { goods.arrives == day and goods.batch.use_by == use_by }
 
-  Delivery { day, use_by } = delivery
   [(Item.water, @water), (Item.fuel, @fuel), (Item.food(@food), @grams)].map(
     ((item, amount)) => Goods { batch: Batch { item, use_by }, amount, arrives: day }
   )
 }
 
-pub fn Request.goods(self) -> List<Goods> { @delivered(Delivery { day: @day }) }
+pub fn Request.goods(self) -> List<Goods> { @delivered(@day, none) }
+
+fn Request.added_to(self, stock: [Goods], delivery: Delivery) -> List<Goods> {
+  Place { use_by, at } = delivery.place
+  stock[..at] + @delivered(delivery.day, use_by) + stock[at..]
+}
 
 pub spec fn Request.has_no_part_sack(self) -> Bool {
   if @sack_kg is some(size) { @grams % (size * 1000) == 0 } else { true }
@@ -52,7 +58,7 @@ pub fn lasts_until(ship: Size, needs: Needs, stock: [Goods]) -> Bool {
 }
 
 fn Request.is_enough(self, ship: Size, needs: Needs, stock: [Goods], delivery: Delivery) -> Bool {
-  lasts_until(ship, needs, stock + @delivered(delivery))
+  lasts_until(ship, needs, @added_to(stock, delivery))
 }
 
 // Rounds the food up to whole sacks, if it's sold in them.
@@ -61,6 +67,15 @@ fn Request.rounded_up(self) -> Request {
   grams = @grams.round_up(sack_kg * whole_unit)
   if grams > max_amount { fail TooLarge {} }
   Request { ..self, grams }
+}
+
+fn Request.raised_to(self, least: Request) -> Request {
+  Request {
+    ..self,
+    water: max(@water, least.water),
+    fuel: max(@fuel, least.fuel),
+    grams: max(@grams, least.grams),
+  }.rounded_up()
 }
 
 // Offers the islet all it could want beyond the request, and adds what it uses of that. Its other
@@ -80,7 +95,7 @@ fn Request.topped_up(
     grams: max_amount,
   }
 
-  at_ship = larder.on_morning_of(ship, needs, stock + @delivered(delivery) + plenty.goods())
+  at_ship = larder.on_morning_of(ship, needs, @added_to(stock, delivery) + plenty.goods())
   [water, fuel, grams] = at_ship.stock.last_items(3).map(lot => lot.used.round_up(1000))
     else panic("the three offered lots are the last")
   if water + fuel + grams == 0 { panic("an islet that's short uses some of an offer") }
@@ -90,11 +105,8 @@ fn Request.topped_up(
   more.rounded_up()
 }
 
-// The date on the requested food decides when it's cooked, and so what water and fuel it takes.
-// This returns a date for each place that it could have in the expiry order.
-pub fn dates_to_try(ship: Size, stock: [Goods]) -> List<Day?> {
-  claim result.has(none) and result.has(ship - 1)
-
+// Returns a place for each date that the food could have, after the islet's lots of that date.
+fn places_by_date(ship: Size, stock: [Goods]) -> List<Place> {
   var dates: List<Day?> = [none, ship - 1]
   for goods in stock {
     if goods.batch.item is :food(_) and goods.batch.use_by is some(last) and last >= ship {
@@ -102,17 +114,46 @@ pub fn dates_to_try(ship: Size, stock: [Goods]) -> List<Day?> {
     }
   }
 
-  // They're sorted so that the request doesn't depend on the order of the file's lines.
-  dates.sorted_by(date => date else Int.min_value())
+  in_order_to_try(dates.map(use_by => Place { use_by, at: stock.size }))
 }
 
-// The islet lasts whichever morning the request comes on, and wherever its food falls in the expiry
-// order.
+// Returns the place ahead of each lot of food that keeps until the ship, and the one after them
+// all.
+fn all_places(ship: Size, stock: [Goods]) -> List<Place> {
+  claim result.has(Place { use_by: none, at: stock.size })
+  claim every at, goods in stock {
+    if goods.batch.item is :food(_) and not goods.expires_before(ship - 1) {
+      result.has(Place { use_by: goods.batch.use_by, at })
+    }
+  }
+
+  var places = List<Place>()
+  for at, goods in stock {
+    if goods.batch.item is :food(_) and (goods.batch.use_by else ship) >= ship - 1 {
+      places.push(Place { use_by: goods.batch.use_by, at })
+    }
+  }
+
+  places.push(Place { use_by: none, at: stock.size })
+  in_order_to_try(places)
+}
+
+// They're sorted so that the order of the file's lines only matters among lots of one date.
+fn in_order_to_try(places: [Place]) -> List<Place> {
+  places.sorted_by(place => place.use_by else Int.min_value())
+}
+
+// The islet lasts whichever morning the request comes on, whether its food is eaten last of all or
+// just ahead of any lot that keeps until the ship.
 pub spec fn Request.is_always_enough(self, ship: Size, needs: Needs, stock: [Goods]) -> Bool {
   every day in 0..=@day {
-    every use_by in dates_to_try(ship, stock) {
-      @is_enough(ship, needs, stock, Delivery { day, use_by })
-    }
+    @is_enough(ship, needs, stock, Delivery { day, place: Place { use_by: none, at: stock.size } })
+      and every at, goods in stock {
+        if goods.batch.item is :food(_) and not goods.expires_before(ship - 1) {
+          place = Place { use_by: goods.batch.use_by, at }
+          @is_enough(ship, needs, stock, Delivery { day, place })
+        }
+      }
   }
 }
 
@@ -120,30 +161,28 @@ pub spec fn Request.is_always_enough(self, ship: Size, needs: Needs, stock: [Goo
 fn Request.check(self, ship: Size, needs: Needs, stock: [Goods]) {
   claim @is_always_enough(ship, needs, stock)
 
-  dates = dates_to_try(ship, stock)
+  places = all_places(ship, stock)
   for day in 0..@day + 1 {
-    if not dates.all(use_by => @is_enough(ship, needs, stock, Delivery { day, use_by })) {
+    if not places.all(place => @is_enough(ship, needs, stock, Delivery { day, place })) {
       panic("an islet that lasts in rehearsal really does")
     }
   }
 }
 
+// Grows requests until an islet lasts with their food in any of these places.
+data Search { ship: Size, needs: Needs, stock: [Goods], places: List<Place> }
+
 // Returns the earliest delivery, from the morning `first` on, with which the islet wouldn't last.
-fn Request.first_to_fall_short(
-  self,
-  first: Day,
-  ship: Size,
-  needs: Needs,
-  stock: [Goods],
-) -> Delivery? {
-  dates = dates_to_try(ship, stock)
-  var morning = Rehearsal(needs, stock)
-  for day in first..=@day {
+fn Search.first_to_fall_short(self, request: Request, first: Day) -> Delivery? {
+  var morning = Rehearsal(@needs, @stock)
+  for day in first..=request.day {
     if not morning.live_until(day) { panic("no day is short before the request's") }
-    short = dates.find_where(
-      use_by => not morning.lasts_with(@delivered(Delivery { day, use_by }), ship)
-    ) else continue
-    return Delivery { day, use_by: dates[short] }
+    place = @places.first_where(place => {
+      goods = request.delivered(day, place.use_by)
+      not morning.lasts_with(goods, @ship, ahead_of: @stock[place.at..])
+    }) else continue
+
+    return Delivery { day, place }
   }
 
   none
@@ -151,29 +190,32 @@ fn Request.first_to_fall_short(
 
 // Tops up the request until no delivery falls short. Each round starts again from `first`, since
 // more fuel can cost water on a morning that had enough, and more water can cost fuel.
-fn Request.made_enough_from(self, first: Day, ship: Size, needs: Needs, stock: [Goods]) -> Request {
-  claim if succeeds { result.day == @day and result.food == @food }
-  claim if succeeds { result.sack_kg == @sack_kg and result.grams >= @grams }
-  claim if succeeds and @has_no_part_sack() { result.has_no_part_sack() }
-
-  var request = copy self
-  while request.first_to_fall_short(first, ship, needs, stock) is some(delivery) {
-    request = request.topped_up(ship, needs, stock, delivery)
+fn Search.made_enough_from(self, request: Request, first: Day) -> Request {
+  claim if succeeds { result.day == request.day and result.food == request.food }
+  claim if succeeds {
+    result.sack_kg == request.sack_kg and result.grams >= request.grams
   }
 
-  request
+  claim if succeeds and request.has_no_part_sack() { result.has_no_part_sack() }
+
+  var grown = copy request
+  while @first_to_fall_short(grown, first) is some(delivery) {
+    grown = grown.topped_up(@ship, @needs, @stock, delivery)
+  }
+
+  grown
 }
 
 // Makes the request enough on its own day, and then on every earlier morning too.
-fn Request.made_enough(self, ship: Size, needs: Needs, stock: [Goods]) -> Request {
-  @made_enough_from(@day, ship, needs, stock).made_enough_from(0, ship, needs, stock)
+fn Search.made_enough(self, request: Request) -> Request {
+  @made_enough_from(@made_enough_from(request, request.day), 0)
 }
 
 // The rest of a sack may be cooked ahead of food that takes less water or fuel, so a request that
 // was enough has to be made enough again.
-fn Request.in_sacks(self, sack_kg: SackKg, ship: Size, needs: Needs, stock: [Goods]) -> Request {
-  rounded = Request { ..self, sack_kg }.rounded_up()
-  if rounded.grams == @grams { rounded } else { rounded.made_enough(ship, needs, stock) }
+fn Search.in_sacks(self, loose: Request, sack_kg: SackKg) -> Request {
+  rounded = Request { ..loose, sack_kg }.rounded_up()
+  if rounded.grams == loose.grams { rounded } else { @made_enough(rounded) }
 }
 
 // Returns the whole litres, and kilograms or sacks of `food`, that the islet needs from its first
@@ -203,8 +245,19 @@ pub fn to_last_until(
 
   shortage = try larder.shortage_before(ship, needs, stock)
   nothing = Request { day: shortage.day, water: 0, fuel: 0, food, grams: 0 }
-  loose = nothing.made_enough(ship, needs, stock)
-  request = if sack_kg is some(size) { loose.in_sacks(size, ship, needs, stock) } else { loose }
+
+  // What a request grows to depends on which place falls short first. The dates are settled first,
+  // so that a place among lots of one date only changes a request that falls short there.
+  by_date = Search { ship, needs, stock, places: places_by_date(ship, stock) }
+  anywhere = Search { ship, needs, stock, places: all_places(ship, stock) }
+  for_dates = by_date.made_enough(nothing)
+  loose = anywhere.made_enough(for_dates)
+  request = if sack_kg is some(size) {
+    anywhere.made_enough(by_date.in_sacks(for_dates, size).raised_to(loose))
+  } else {
+    loose
+  }
+
   request.check(ship, needs, stock)
   request
 }
