@@ -1,5 +1,6 @@
 import ./fixtures { biscuits, goods, one_person, rice }
-import ./supplies { Goods }
+import ./model
+import ./supplies { Food, Goods }
 
 // The boat comes on the day of the count, and the ship on day 10.
 fn sent(stock: [Goods], spare: [Goods], least_days: Day = 10) -> List<Goods> {
@@ -62,8 +63,8 @@ test "nothing is sent for too few days, or for part of a day" {
 
 test "cutting is repeated, when one cut allows another" {
   // With water to spare, the rice is cooked and takes the fuel that the roast needs.
-  roast = supplies.Food { ..biscuits, name: "roast", cooking_fuel: 100 }
-  slow_rice = supplies.Food { ..rice, cooking_fuel: 2000 }
+  roast = Food { ..biscuits, name: "roast", cooking_fuel: 100 }
+  slow_rice = Food { ..rice, cooking_fuel: 2000 }
   stock = [
     goods(:water, 27_000, arrives: 1),
     goods(:food(slow_rice), 1000, 0),
@@ -71,4 +72,41 @@ test "cutting is repeated, when one cut allows another" {
   ]
   expect sent(stock, [goods(:water, 9000), goods(:fuel, 9000)])
     == [goods(:water, 3000), goods(:fuel, 1000)]
+}
+
+type Units = Int where 0 <= it <= 10
+
+// The foods that need cooking take water, fuel or both, and expire before the biscuits.
+data Store { water: Units, fuel: Units, ready: Units, to_cook: [Units; 3] }
+
+fn Store.without_cooking(self) -> List<Goods> {
+  [
+    goods(:water, @water * 1000),
+    goods(:fuel, @fuel * 1000),
+    goods(:food(biscuits), @ready * 1000, 99),
+  ]
+}
+
+fn Store.everything(self) -> List<Goods> {
+  milk = Food { ..biscuits, name: "milk", cooking_water: 4000 }
+  roast = Food { ..biscuits, name: "roast", cooking_fuel: 1000 }
+  var stock = @without_cooking()
+  for at, food in [roast, milk, rice] {
+    stock.push(goods(:food(food), @to_cook[at] * 1000, 20 + at))
+  }
+
+  stock
+}
+
+fn days_on(stock: [Goods]) -> Day { model.follow(10, one_person, stock).0?.day else 10 }
+
+test "spare food that needs cooking never costs the days that the other goods would give" (
+  own: Store,
+  spare: Store,
+) {
+  stock = [goods(:water, each(15_000, 30_000))] + own.everything()
+  load = sent(stock, spare.everything(), least_days: 1)
+  for others in [spare, Store { ..spare, fuel: 0 }] {
+    expect days_on(stock + load) >= days_on(stock + others.without_cooking())
+  }
 }
