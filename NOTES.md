@@ -75,8 +75,9 @@
 - Short islets are served one at a time, by their first shortage before any suggestion, with ties in
   the file's order. A first round helps those that can be made to last until the ship, and a second,
   in the same order, any that can still gain a day.
-- Four offers are compared, each from all senders together: water; water and fuel; water and food;
-  all three. The first that gives the most days, up to the ship, is taken.
+- Six offers are compared, each from all senders together: water; water and fuel; water and food;
+  all three; water and ready food; water, fuel and ready food. Ready food takes neither water nor fuel
+  to cook. The first that gives the most days, up to the ship, is taken.
 - Its lines go water, fuel, food; then by use-by date, with none last; then by the file's order of
   islets and stock. From the last to the first, each is dropped if the islet still has at least the
   offer's days, or else lowered to a whole amount that keeps them where one less wouldn't. That's

@@ -43,6 +43,10 @@ fn Model.spare(self, at: Int, to: Str) -> List<Transfer> {
 
 fn kind(line: Transfer) -> Int { [Item.water, Item.fuel].find(line.goods.batch.item) else 2 }
 
+fn needs_cooking(line: Transfer) -> Bool {
+  line.goods.batch.item is :food(food) and food.cooking_water + food.cooking_fuel > 0
+}
+
 fn Model.least_amount(self, at: Int, take lines: List<Transfer>, line: Int, days: Int) -> Size {
   keeps = List.filled_by(lines[line].goods.amount / 1000 + 1, whole => {
     lines[line].goods.amount = whole * 1000
@@ -69,7 +73,8 @@ fn Model.serve(edit self, at: Int, round: Int) {
     .flat_map(sender => @spare(sender, @atoll.islets[at].name))
     .sorted_by(line => (kind(line), line.goods.batch.use_by else 1000))
   kinds: List<List<Int>> = [[0], [0, 1], [0, 2], [0, 1, 2]]
-  offers = kinds.map(offered => spare.filter(line => offered.has(kind(line))))
+  four = kinds.map(offered => spare.filter(line => offered.has(kind(line))))
+  offers = four + four[2..].map(offer => offer.filter(line => not needs_cooking(line)))
   best = offers.sorted_by(offer => -@days(at, offer))[0]
   days = @days(at, best)
   if days <= @days(at, []) or (round == 1 and days < @atoll.days_to_ship) { return }

@@ -3,19 +3,23 @@ import ./rehearsal { Rehearsal }
 import ./supplies { Amount, Day, Item, whole_unit }
 import ./transfers { Transfer, all_arrive_on }
 
-// More fuel or food can cost drinking water, so each is tried with and without the other.
-table Offer      | has_fuel: Bool | has_food: Bool {
-  water          | false          | false
-  water_and_fuel | true           | false
-  water_and_food | false          | true
-  everything     | true           | true
+// More fuel or food can cost drinking water, so each is tried with and without the other. Ready
+// food takes neither water nor fuel, so it's also tried without the food that does.
+table Offer                 | has_fuel: Bool | has_ready_food: Bool | has_food_to_cook: Bool {
+  water                     | false          | false                | false
+  water_and_fuel            | true           | false                | false
+  water_and_food            | false          | true                 | true
+  everything                | true           | true                 | true
+  water_and_ready_food      | false          | true                 | false
+  water_fuel_and_ready_food | true           | true                 | false
 }
 
 fn Offer.lines(self, spare: [Transfer]) -> List<Transfer> {
   spare.filter(line => match line.goods.batch.item {
     :water => true
     :fuel => @has_fuel
-    :food(_) => @has_food
+    :food(food) if food.cooking_water == 0 and food.cooking_fuel == 0 => @has_ready_food
+    :food(_) => @has_food_to_cook
   })
 }
 

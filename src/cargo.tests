@@ -2,6 +2,8 @@ import ./fixtures { biscuits, goods, one_person, rice }
 import ./model
 import ./supplies { Food, Goods }
 
+const milk = Food { ..biscuits, name: "milk", cooking_water: 4000 }
+
 // The boat comes on the day of the count, and the ship on day 10.
 fn sent(stock: [Goods], spare: [Goods], least_days: Day = 10) -> List<Goods> {
   lines = spare.map(line => Transfer { from: "A", to: "B", goods: line })
@@ -37,6 +39,18 @@ test "fuel is sent sooner than food, if either would last until the ship" {
 test "food that needs no fuel is sent sooner than all three, if either would last" {
   spare = [goods(:food(rice), 50_000, 20), goods(:fuel, 9000), goods(:food(biscuits), 50_000, 99)]
   expect sent([goods(:water, 500_000)], spare) == [goods(:food(biscuits), 10_000, 99)]
+}
+
+test "all the food is offered sooner than just the ready food, if either would last" {
+  stock = [goods(:water, 500_000), goods(:fuel, 9000)]
+  expect sent(stock, [goods(:food(biscuits), 50_000, 99), goods(:food(rice), 50_000, 20)])
+    == [goods(:food(rice), 10_000, 20)]
+}
+
+test "ready food is sent without fuel, if it would last either way" {
+  stock = [goods(:water, 32_000), goods(:food(rice), 1000, 20)]
+  spare = [goods(:fuel, 9000), goods(:food(milk), 50_000, 30), goods(:food(biscuits), 50_000, 99)]
+  expect sent(stock, spare) == [goods(:food(biscuits), 10_000, 99)]
 }
 
 test "water comes before fuel and food, and what keeps longest is cut first" {
@@ -88,7 +102,6 @@ fn Store.without_cooking(self) -> List<Goods> {
 }
 
 fn Store.everything(self) -> List<Goods> {
-  milk = Food { ..biscuits, name: "milk", cooking_water: 4000 }
   roast = Food { ..biscuits, name: "roast", cooking_fuel: 1000 }
   var stock = @without_cooking()
   for at, food in [roast, milk, rice] {
