@@ -91,6 +91,7 @@ fn Boat.share_out(self, atoll: Atoll) -> Suggestions {
   proved require @day <= atoll.days_to_ship
   claim @only_helps(atoll, result)
   claim result.planned.plan == atoll.plan + result.lines
+  claim result.planned.days_to_ship == atoll.days_to_ship
   claim all_arrive_on(@day, result.lines)
 
   ship = atoll.days_to_ship
@@ -117,6 +118,14 @@ fn Boat.share_out(self, atoll: Atoll) -> Suggestions {
 
   @check(atoll, suggested)
   suggested
+}
+
+// If the suggestions are adopted, asking again for the same day brings no more.
+pub proof fn asking_again_adds_nothing(atoll: Atoll, day: Day, needs: List<Needs>) {
+  require day <= atoll.days_to_ship
+
+  spec boat = Boat { day, needs }
+  claim boat.share_out(boat.share_out(atoll).planned).lines.is_empty()
 }
 
 // No islet loses a day before the ship, and each that's sent something gains one.

@@ -610,16 +610,19 @@ fn entered(row: Str, arrives: Date) -> Text {
     """
 }
 
+fn all_entered(printed: Str, arrives: Date) -> List<Text> {
+  rows = printed.lines()
+  end = rows.find("The report below counts them as planned.") else return []
+  rows[2..end].map(row => entered(row, arrives))
+}
+
 test "with the suggested lines added to it, a file gives the report that was under them" (
   drawn: Count,
 ) {
   count = drawn.in_time()
   for day in 0..=count.ship {
     (suggestions, under) = report_with_boat(count.json(), date_on(day)).cut_text("\n\n")
-    rows = suggestions.lines()
-    end = rows.find("The report below counts them as planned.")
-    added = end.map(last => rows[2..last].map(row => entered(row, date_on(day)))) else []
-    expect under == report_on(count.json(added))
+    expect under == report_on(count.json(all_entered(suggestions, date_on(day))))
   }
 }
 
@@ -1104,4 +1107,29 @@ test "an islet that's helped in the second round goes on to help another" {
     Of the water used, 0 L is for drinking and 0 L for cooking.
 
     """
+}
+
+// Each lacks one thing for ten days, and has plenty of another. So help is often passed along.
+table Neighbour | adults: Int | water: F64 | fuel: F64 | rice: F64 | fish: F64 {
+  hungry        | 1           | 30         | 0         | 0         | 2
+  dry           | 1           | 9          | 0         | 0         | 30
+  without_fuel  | 1           | 99         | 0.3       | 7         | 0
+  fuel_store    | 0           | 0          | 2         | 0         | 0
+}
+
+// The fish has a name of one word here, as `entered` needs.
+fn boat_with_fish(islets: [Text], transfers: [Text]) -> Text {
+  source = count_of("2027-01-18", islets, transfers.join(","))
+  report_with_boat(source.replace("tinned fish", "fish"), january(8))
+}
+
+test "once the suggestions are adopted, no more are made" (neighbours: [Neighbour; 7]) {
+  islets = List.filled_by(neighbours.size, at => {
+    has = neighbours[at]
+    foods = [lot("rice", has.rice, "2027-09-30"), lot("fish", has.fish, "2029-01-31")]
+    islet("islet{at}", [lot("water", has.water), lot("fuel", has.fuel)] + foods, has.adults)
+  })
+
+  added = all_entered(boat_with_fish(islets, []), january(8))
+  expect boat_with_fish(islets, added).lines()[0] == "No transfers are suggested."
 }
