@@ -25,6 +25,7 @@
     be requested without one.
 12. The printed weight is always the printed count of sacks times the sack size.
 13. The rules for sacks change nothing in the output for a file with no sack size.
+14. If the boat's suggestions are adopted, asking again for the same day suggests nothing more.
 
 ## Other rules
 - The daily needs are those in README.md. They cover eating and drinking only, and neither rain nor
@@ -74,7 +75,8 @@
   or kilograms. Its place in the islet's stock is that of the first of them, even if that's used up.
 - Short islets are served one at a time, by their first shortage before any suggestion, with ties in
   the file's order. A first round helps those that can be made to last until the ship, and a second,
-  in the same order, any that can still gain a day.
+  in the same order, any that can still gain a day. Both are repeated, in that same order, until
+  neither adds anything. Lines are printed in the order made, and aren't merged.
 - Six offers are compared, each from all senders together: water; water and fuel; water and food;
   all three; water and ready food; water, fuel and ready food. Ready food takes neither water nor fuel
   to cook. The first that gives the most days, up to the ship, is taken.

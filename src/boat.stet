@@ -85,27 +85,71 @@ fn Boat.load_for(self, atoll: Atoll, receiver: Int, least_days: Day) -> List<Tra
   }
 }
 
-// Serves the short islets twice over: those that can be made to last, and then any that can gain a
-// day.
+fn Boat.by_first_shortage(self, atoll: Atoll) -> List<Int> {
+  claim every islet: Int { result.has(islet) == (0 <= islet < atoll.islets.size) }
+
+  List.filled_by(atoll.islets.size, islet => islet).sorted_by(islet => @days_of(atoll, islet))
+}
+
+// Returns what an islet is sent when its turn comes.
+fn Boat.help_for(self, atoll: Atoll, islet: Int, must_last: Bool) -> List<Transfer> {
+  claim all_arrive_on(@day, result)
+
+  (days, ship) = (@days_of(atoll, islet), atoll.days_to_ship)
+  if days == ship { return [] }
+  @load_for(atoll, islet, if must_last { ship } else { days + 1 })
+}
+
+spec fn Boat.has_nothing_to_send(self, atoll: Atoll) -> Bool {
+  every islet in 0..atoll.islets.size {
+    @help_for(atoll, islet, must_last: true).is_empty()
+      and @help_for(atoll, islet, must_last: false).is_empty()
+  }
+}
+
+// Gives each islet its turn, and returns the lines that this adds to the plan.
+fn Boat.serve(self, edit planned: Atoll, order: [Int], must_last: Bool) -> List<Transfer> {
+  proved require @day <= planned.days_to_ship
+  claim planned.plan == old planned.plan + result and all_arrive_on(@day, result)
+  claim planned.days_to_ship == old planned.days_to_ship
+    and planned.islets.size == old planned.islets.size
+  claim result.is_empty()
+    == every islet in order { @help_for(old planned, islet, must_last).is_empty() }
+  claim if result.is_empty() { identical(planned, old planned) }
+
+  var lines = List<Transfer>()
+  for islet in order {
+    load = @help_for(planned, islet, must_last)
+    if load.is_empty() { continue }
+    planned = planned.with_transfers(load)
+    lines += load
+  }
+
+  lines
+}
+
+// Serves the short islets in two rounds: those that can be made to last, and then any that can gain
+// a day. One that's been helped may then help another, so both are repeated until they add nothing.
 fn Boat.share_out(self, atoll: Atoll) -> Suggestions {
   proved require @day <= atoll.days_to_ship
   claim @only_helps(atoll, result)
   claim result.planned.plan == atoll.plan + result.lines
   claim result.planned.days_to_ship == atoll.days_to_ship
   claim all_arrive_on(@day, result.lines)
+  claim @has_nothing_to_send(result.planned)
+  claim if @has_nothing_to_send(atoll) { result.lines.is_empty() }
 
   ship = atoll.days_to_ship
-  order =
-    List.filled_by(atoll.islets.size, islet => islet).sorted_by(islet => @days_of(atoll, islet))
+  order = @by_first_shortage(atoll)
   var planned = copy atoll, lines = List<Transfer>()
-  for must_last in [true, false] {
-    for islet in order {
-      days = @days_of(planned, islet)
-      if days == ship { continue }
-      load = @load_for(planned, islet, if must_last { ship } else { days + 1 })
-      planned = planned.with_transfers(load)
-      lines += load
-    }
+  loop {
+    invariant planned.islets.size == atoll.islets.size
+    invariant if @has_nothing_to_send(atoll) { lines.is_empty() and identical(planned, atoll) }
+
+    to_last = @serve(edit planned, order, must_last: true)
+    to_gain = @serve(edit planned, order, must_last: false)
+    if to_last.is_empty() and to_gain.is_empty() { break }
+    lines += to_last + to_gain
   }
 
   still_short = order
@@ -120,12 +164,14 @@ fn Boat.share_out(self, atoll: Atoll) -> Suggestions {
   suggested
 }
 
-// If the suggestions are adopted, asking again for the same day brings no more.
-pub proof fn asking_again_adds_nothing(atoll: Atoll, day: Day, needs: List<Needs>) {
+// If the suggestions are adopted, asking again for the same day brings no more. This is only here
+// to be proved.
+pub fn asking_again_adds_nothing(atoll: Atoll, day: Day, needs: List<Needs>) -> Bool {
   require day <= atoll.days_to_ship
+  claim result
 
-  spec boat = Boat { day, needs }
-  claim boat.share_out(boat.share_out(atoll).planned).lines.is_empty()
+  boat = Boat { day, needs }
+  boat.share_out(boat.share_out(atoll).planned).lines.is_empty()
 }
 
 // No islet loses a day before the ship, and each that's sent something gains one.

@@ -84,16 +84,21 @@ fn Model.serve(edit self, at: Int, round: Int) {
   @lines += load
 }
 
+fn Model.serve_all(edit self, order: [Int]) {
+  before = @lines.size
+  for round in 1..=2 {
+    for at in order { @serve(at, round) }
+  }
+
+  if @lines.size > before { @serve_all(order) }
+}
+
 test "the suggestions, and who's still short, match the model" (drawn: Count, day: Few) {
   atoll = survey.read(Count { ..drawn, ship: each(3, 5, 8) }.in_time().json())
   needs = atoll.islets.map(islet => Legacy.daily_needs(islet.people))
   var expected = Model { atoll, needs, day: day / 3 }
   order = [0, 1, 2].sorted_by(at => (expected.days(at, []), at))
-  for round in 1..=2 {
-    for at in order {
-      expected.serve(at, round) catch LeftOpen(_) { return }
-    }
-  }
+  expected.serve_all(order) catch LeftOpen(_) { return }
 
   suggested = boat.suggest(atoll, expected.day)
   expect suggested.lines == expected.lines
