@@ -71,6 +71,12 @@ def many_top_ups():
     lines = run("the same, in sacks", day(90), foods, islets, timeout=60)
     assert lines[16] == f"islet0 {day(87)} 38,100 L of water, 860 L of fuel, 1,000 kg of rice (1 sack)", lines[16]
 
+    # With all the milk on one date, there are just as many places between its lots.
+    for lot in stock[4:]:
+        lot["use_by"] = day(100)
+    lines = run("the same, with 46 lots of one date", day(90), foods, islets, timeout=60)
+    assert lines[16] == f"islet0 {day(87)} 38,100 L of water, 860 L of fuel, 1,000 kg of rice (1 sack)", lines[16]
+
 
 def full_boat():
     # Five dry islets take 9,000 L each, from 245 lines of water that are only just enough.
