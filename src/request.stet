@@ -193,7 +193,10 @@ fn Search.first_to_fall_short(self, request: Request, first: Day) -> Delivery? {
 fn Search.made_enough_from(self, request: Request, first: Day) -> Request {
   claim if succeeds { result.day == request.day and result.food == request.food }
   claim if succeeds {
-    result.sack_kg == request.sack_kg and result.grams >= request.grams
+    result.sack_kg == request.sack_kg
+      and result.grams >= request.grams
+      and result.water >= request.water
+      and result.fuel >= request.fuel
   }
 
   claim if succeeds and request.has_no_part_sack() { result.has_no_part_sack() }
@@ -262,7 +265,7 @@ pub fn to_last_until(
   request
 }
 
-pub proof fn sacks_never_mean_less_food(
+pub proof fn sacks_never_mean_less(
   ship: Size,
   needs: Needs,
   stock: [Goods],
@@ -271,7 +274,10 @@ pub proof fn sacks_never_mean_less_food(
 ) {
   claim if to_last_until(ship, needs, stock, food, sack_kg) succeeds
       and to_last_until(ship, needs, stock, food) succeeds {
-    (to_last_until(ship, needs, stock, food, sack_kg)?.grams else 0)
-      >= (to_last_until(ship, needs, stock, food)?.grams else 0)
+    in_sacks = to_last_until(ship, needs, stock, food, sack_kg)
+    loose = to_last_until(ship, needs, stock, food)
+    (in_sacks?.grams else 0) >= (loose?.grams else 0)
+      and (in_sacks?.water else 0) >= (loose?.water else 0)
+      and (in_sacks?.fuel else 0) >= (loose?.fuel else 0)
   }
 }
