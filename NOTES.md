@@ -1,7 +1,12 @@
 # Notes
 
 ## Open questions
-1. Should a request in sacks grow when only the loose one falls short among lots of one date? "Other
+1. Does rule 7 cover food that has one date, but is entered as several lots? Each lot's portion is
+   rounded up, which can cost a millilitre, and so a day. Ten adults with ample water, 0.39 L of fuel
+   and a ship in ten days request 6 L of fuel and 64 kg of rice. That lasts as one lot, but not as
+   30 kg and 34 kg. For now it's promised as one lot, since the cure would change other requests or
+   estimates.
+2. Should a request in sacks grow when only the loose one falls short among lots of one date? "Other
    requests stay as they are" says no, and "sacks never lower water and fuel" says yes. For now it's
    raised to the loose one, and made enough again.
 

@@ -29,12 +29,14 @@ Each islet's account of stock used, spoiled and left over follows, as in
 [examples/atoll.txt](examples/atoll.txt). A request is in whole litres and kilograms. It's enough if
 just its amounts arrive together, on any morning from the day of the count to the one that it's needed
 from, with one use-by date on its food, and keep until the ship. It can be handed out as soon as it
-comes. It needn't be the least that lasts.
+comes, and its food can be eaten ahead of, between or after the islet's lots of that date. It needn't
+be the least that lasts.
 
 Nothing is promised for any other delivery, so enter it as transfers to check. Extra fuel, for
 instance, can let people cook with their drinking water. And a count can't tell how a delivery will
 be split among dates. Mixed dates may fall short, for instance by rounding, or where the islet's water
-expires before the ship.
+expires before the ship. Rounding can also cost a day if food of one date is entered as several lots,
+which is an open question in [NOTES.md](NOTES.md).
 
 A gap of a few grams is a shortage. Each portion is rounded up to a gram, and its water and fuel to a
 millilitre, so rounding can cost a day.
@@ -71,12 +73,15 @@ count's to the ship's.
 An islet that's still short gets a line that says whether the boat comes too late or too little is
 spare on the islets that last. The usual report follows, with requests for what's still lacking, as in
 [examples/boat.txt](examples/boat.txt). The file is never changed. To adopt the suggestions, add all
-of them, in order, to the end of its `transfers`, and it will give that same report.
+of them, in order, to the end of its `transfers`, and it will give that same report. Asking again for
+the same day then suggests nothing more.
 
 Only an islet that lasts until the ship sends anything. It sends its own stock that it hasn't
 promised and wouldn't use before the ship, and never so much that it would stop lasting. Islets that
 can be made to last are served first, and then any that can gain a day, each time from the earliest
-shortage on. The suggestions have limits:
+shortage on. That's repeated until nothing is added, since an islet that has been helped may then help
+another. Food that needs no cooking is sent without the rest, if that gives more days. The suggestions
+have limits:
 - They needn't be the best possible sharing.
 - Two short islets don't swap, even if each has what the other lacks.
 - Nothing is held back for a late ship. To allow for one, enter a later `next_ship`.
@@ -113,7 +118,7 @@ through again for each morning up to the "Needed from" date, and for each place 
 food could have in the expiry order. So the time grows with all of these, multiplied together:
 - the islets that run short, and the lots on each
 - the days until the ship, and the days until the first shortage
-- the different use-by dates, from the day of the ship on, that an islet's food has.
+- an islet's lots of food that keep until the ship, even if they share a date.
 
 The search also starts again each time that a request has to grow, or is rounded up to sacks.
 
@@ -123,10 +128,11 @@ The search also starts again each time that a request has to grow, or is rounded
 | The same, made up so that each request grows for most of its mornings | 5 s |
 | 200 islets with 300 lots each, all short after 300 days, with a ship in 600 | 2 minutes |
 
-The last has no food that outlasts the ship. With 300 such dates on each islet, it would take hours.
+The last has no food that outlasts the ship. With 300 such lots on each islet, it would take hours.
 
 With `--boat`, a short islet's days are also lived through again for each spare line, with all the
-others at hand. So that time grows with the short islets, and with the square of the spare lines.
+others at hand. So that time grows with the short islets, and with the square of the spare lines. An
+islet that's still short is tried again in each round.
 
 | Count, with half the islets short | Time with `--boat` |
 |-|-|
@@ -176,22 +182,26 @@ the program never panics, or that it finishes.
 **Sacks**
 - Given a sack size, a request's food comes to whole sacks, and its weight is their count times that
   size. That it has no more sacks than it needs is only tested.
-- It's never less food than would be requested without a sack size, unless it's refused as too large.
+- It's never less food, water or fuel than would be requested without a sack size, unless it's refused
+  as too large.
 
 **The boat**
 - Its day is refused exactly when it's before the count's or after the ship's.
 - Each suggested line arrives on that day, and is still good then.
 - The report under the suggestions counts the file's transfers, the suggested ones, and no others.
   That it keeps the rest of the file, such as the stock, the people and the sack size, is only tested.
+- With its suggestions counted as planned, and the same daily needs, a second boat on that day is given
+  nothing. That entering the printed lines in the file comes to the same is only tested.
 
 ## What's checked on every run
 - Taken together, the suggestions cost no islet a day before the ship, and each islet that's sent
   something gains at least one. Each estimate is made with and without them. And no islet sends more
   than was counted on it. Otherwise the program would panic and print nothing.
-- A request is enough, if it arrives together on any morning up to its date and keeps until the ship.
-  The estimate is made again with it, for each of those mornings and each place that its food could
-  have in the expiry order. If one fell short, the program would panic and print no report. That
-  those runs stand for every use-by date is only tested. A request in sacks is checked after rounding.
+- A request is enough, if just its amounts arrive together on any morning up to its date, with the food
+  as one lot, and keep until the ship. The estimate is made again for each of those mornings, with that
+  food eaten last, and just ahead of each lot that keeps until the ship. If one fell short, the program
+  would panic and print no report. That those runs stand for every use-by date and every place among
+  lots of that date is only tested. A request in sacks is checked after rounding.
 - Python gives an islet where anyone lives some need of food and water.
 
 ## What's only tested
@@ -203,13 +213,15 @@ the program never panics, or that it finishes.
   named is also in the request, and fills the day if the other would.
 - A request's size, and the quick search that finds it. Both are compared with that model.
 - That a request without sacks isn't excessive. With a litre or a kilogram less of anything, there's
-  a delivery morning and a use-by date with which people go short or can't cook in expiry order. With
-  one kind of food, they go short.
+  a delivery morning and a place for its food with which people go short or can't cook in expiry order.
+  With one kind of food, they go short.
 - How many sacks are requested, and their water and fuel. They're compared with that model, and a
   larger sack that only adds leftovers adds no water or fuel.
 - What's spare, who's served, what's sent and who's still short. They're compared with a slow model
   that tries every amount, except where several amounts fit or a sender has to hold food back. Those
   have tests of their own.
+- That spare food which needs cooking never costs an islet the days that the other goods on offer
+  would give it.
 - That a file with the printed suggestions added is accepted, and gives the report that was under
   them.
 - The Python module, and so the needs and the old estimate.
