@@ -35,14 +35,13 @@ be the least that lasts.
 Nothing is promised for any other delivery, so enter it as transfers to check. Extra fuel, for
 instance, can let people cook with their drinking water. And a count can't tell how a delivery will
 be split among dates. Mixed dates may fall short, for instance by rounding, or where the islet's water
-expires before the ship. Rounding can also cost a day if food of one date is entered as several lots,
-which is an open question in [NOTES.md](NOTES.md).
+expires before the ship. Rounding can also cost a day if food of one date is entered as several lots.
 
 A gap of a few grams is a shortage. Each portion is rounded up to a gram, and its water and fuel to a
 millilitre, so rounding can cost a day.
 
 The exit code is 0 for any report, 1 for a mistake in the file, 2 if it can't be read or the command
-line is refused, and 3 if output was lost.
+line is refused, as it is for a boat's date that's out of range, and 3 if output was lost.
 
 ## Requesting whole sacks
 If the `request_food` has a `sack_kg`, each request's food is rounded up to whole sacks. With
