@@ -85,6 +85,6 @@ pub fn choose(spare: [Transfer], morning: Rehearsal, least_days: Day, ship: Day)
     }
   }
 
-  best.sort_by(line => (rank(line.goods.batch.item), line.goods.batch.use_by else Int.max_value()))
+  best.sort_by(line => (rank(line.goods.batch.item), line.goods.batch.expiry()))
   cut_down(best, morning, most_days)
 }

@@ -111,7 +111,7 @@ pub fn in_expiry_order(stock: [Goods]) -> List<Lot> {
   claim is_in_expiry_order(result)
 
   var lots = stock.map(goods => Lot(goods))
-  lots.sort_by(lot => lot.goods.batch.use_by else Int.max_value())
+  lots.sort_by(lot => lot.goods.batch.expiry())
   lots
 }
 

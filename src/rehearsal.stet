@@ -20,10 +20,8 @@ pub fn Rehearsal.new(needs: Needs, stock: [Goods]) -> Rehearsal {
   rehearsal
 }
 
-fn expiry(goods: Goods) -> Day { goods.batch.use_by else Int.max_value() }
-
 fn are_foods_of_one_date(a: Goods, b: Goods) -> Bool {
-  a.batch.item is :food(_) and b.batch.item is :food(_) and expiry(a) == expiry(b)
+  a.batch.item is :food(_) and b.batch.item is :food(_) and a.batch.expiry() == b.batch.expiry()
 }
 
 // `ahead_of` is the end of the islet's stock. New food is eaten before any of that with its date.
@@ -35,7 +33,7 @@ fn Rehearsal.add(edit self, stock: [Goods], ahead_of: [Goods] = []) {
       :food(_) => @foods
     }
 
-    last = shelf.partition_point(lot => expiry(lot.goods) <= expiry(goods))
+    last = shelf.partition_point(lot => lot.goods.batch.expiry() <= goods.batch.expiry())
     shelf.insert(last - ahead_of.count(other => are_foods_of_one_date(goods, other)), Lot(goods))
   }
 }
@@ -44,7 +42,7 @@ fn Rehearsal.add(edit self, stock: [Goods], ahead_of: [Goods] = []) {
 pub fn Rehearsal.live_until(edit self, end: Day) -> Bool {
   var gone = 0  // This many of the first foods are eaten or expired.
   while @day < end {
-    while @foods.get(gone) is some(lot) and (lot.left == 0 or expiry(lot.goods) < @day) {
+    while @foods.get(gone) is some(lot) and (lot.left == 0 or lot.goods.batch.expiry() < @day) {
       gone += 1
     }
 

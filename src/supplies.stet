@@ -40,6 +40,9 @@ pub type Day = Int
 // Goods that are interchangeable. They can be used up to and including their use-by day.
 pub data Batch { item: Item, use_by: Day? }
 
+// Sorting by this gives the expiry order, in which goods with no date come last.
+pub fn Batch.expiry(self) -> Day { @use_by else Int.max_value() }
+
 // Goods that an islet can use from the morning of the day `arrives`.
 pub data Goods { batch: Batch, amount: Amount, arrives: Day = 0 }
 
