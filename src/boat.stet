@@ -40,8 +40,9 @@ fn Boat.spare_for(self, atoll: Atoll, receiver: Str) -> List<Transfer> {
 }
 
 fn Boat.can_send(self, atoll: Atoll, sender: Int, lines: [Transfer]) -> Bool {
-  var rest = Rehearsal(@needs[sender], atoll.islets[sender].supplies_under(atoll.plan + lines))
-  rest.live_until(atoll.days_to_ship)
+  kept = atoll.islets[sender].supplies_under(atoll.plan + lines)
+  var rehearsal = Rehearsal(@needs[sender], kept)
+  rehearsal.live_until(atoll.days_to_ship)
 }
 
 // Lowers what a sender offers, if it wouldn't last with its part of the load. Sending unused food

@@ -3,11 +3,13 @@
 // their delivery. That the two agree is only tested, so a Larder checks the request that's found.
 import ./cooking
 import ./lots { Lot }
+import ./places { Place }
 import ./supplies { Day, Goods, Needs }
 
-// What's left on the morning of `day`. Each list is in expiry order.
+// What's left of `stock` on the morning of `day`. Each list of lots is in expiry order.
 pub type Rehearsal {
   needs: Needs,
+  stock: [Goods],
   day: Day = 0,
   water: List<Lot> = [],
   fuel: List<Lot> = [],
@@ -15,27 +17,21 @@ pub type Rehearsal {
 }
 
 pub fn Rehearsal.new(needs: Needs, stock: [Goods]) -> Rehearsal {
-  var rehearsal = Rehearsal { needs }
-  rehearsal.add(stock)
+  var rehearsal = Rehearsal { needs, stock }
+  for goods in stock { rehearsal.add_last(goods) }
   rehearsal
 }
 
-fn are_foods_of_one_date(a: Goods, b: Goods) -> Bool {
-  a.batch.item is :food(_) and b.batch.item is :food(_) and a.batch.expiry() == b.batch.expiry()
-}
-
-// `ahead_of` is the end of the islet's stock. New food is eaten before any of that with its date.
-fn Rehearsal.add(edit self, stock: [Goods], ahead_of: [Goods] = []) {
-  for goods in stock {
-    edit shelf = match goods.batch.item {
-      :water => @water
-      :fuel => @fuel
-      :food(_) => @foods
-    }
-
-    last = shelf.partition_point(lot => lot.goods.batch.expiry() <= goods.batch.expiry())
-    shelf.insert(last - ahead_of.count(other => are_foods_of_one_date(goods, other)), Lot(goods))
+// Puts the goods after the lots that have the same date.
+fn Rehearsal.add_last(edit self, goods: Goods) {
+  edit shelf = match goods.batch.item {
+    :water => @water
+    :fuel => @fuel
+    :food(_) => @foods
   }
+
+  expiry = goods.batch.expiry()
+  shelf.insert(shelf.partition_point(lot => lot.goods.batch.expiry() <= expiry), Lot(goods))
 }
 
 // Goes on to the morning of `end`, or returns false at the first day that's short.
@@ -60,13 +56,28 @@ pub fn Rehearsal.live_until(edit self, end: Day) -> Bool {
   true
 }
 
-// Returns the days that the islet would have with the delivery, counting no further than the ship.
-pub fn Rehearsal.days_with(self, delivery: [Goods], ship: Day, ahead_of: [Goods] = []) -> Day {
+// Returns the days that the islet would have with the delivery listed after its stock, as transfers
+// are. It counts no further than the ship.
+pub fn Rehearsal.days_with(self, delivery: [Goods], ship: Day) -> Day {
   var supplied = copy self
-  supplied.add(delivery, ahead_of)
+  for goods in delivery { supplied.add_last(goods) }
   if supplied.live_until(ship) { ship } else { supplied.day }
 }
 
-pub fn Rehearsal.lasts_with(self, delivery: [Goods], ship: Day, ahead_of: [Goods] = []) -> Bool {
-  @days_with(delivery, ship, ahead_of) == ship
+pub fn Rehearsal.lasts_with(self, delivery: [Goods], ship: Day) -> Bool {
+  @days_with(delivery, ship) == ship
+}
+
+// Says whether the islet would last with a request's goods, whose one lot of food has this place.
+pub fn Rehearsal.lasts_with_request(self, requested: [Goods], place: Place, ship: Day) -> Bool {
+  var supplied = copy self
+  for goods in requested {
+    if goods.batch.item is :food(_) {
+      supplied.foods.insert(place.foods_ahead(@stock), Lot(goods))
+    } else {
+      supplied.add_last(goods)
+    }
+  }
+
+  supplied.live_until(ship)
 }

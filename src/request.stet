@@ -1,5 +1,6 @@
 // Works out what an islet should ask for, to last until the ship.
 import ./larder
+import ./places { Place }
 import ./rehearsal { Rehearsal }
 import ./supplies { Amount, Batch, Day, Food, Goods, Item, Needs, SackKg, max_amount, whole_unit }
 
@@ -12,10 +13,6 @@ pub data Request {
   grams: Amount,
   sack_kg: SackKg? = none,  // It's none if the food is sold loose.
 }
-
-// The requested food has this date, and is listed after the first `at` of the islet's goods. That
-// decides when it's cooked, and so what water and fuel it takes.
-data Place { use_by: Day?, at: Size }
 
 // The morning on which a request really comes, and its place in the expiry order.
 data Delivery { day: Day, place: Place }
@@ -105,44 +102,6 @@ fn Request.topped_up(
   more.rounded_up()
 }
 
-// Returns a place for each date that the food could have, after the islet's lots of that date.
-fn places_by_date(ship: Size, stock: [Goods]) -> List<Place> {
-  var dates: List<Day?> = [none, ship - 1]
-  for goods in stock {
-    if goods.batch.item is :food(_) and goods.batch.use_by is some(last) and last >= ship {
-      dates.push_unique(last)
-    }
-  }
-
-  in_order_to_try(dates.map(use_by => Place { use_by, at: stock.size }))
-}
-
-// Returns the place ahead of each lot of food that keeps until the ship, and the one after them
-// all.
-fn all_places(ship: Size, stock: [Goods]) -> List<Place> {
-  claim result.has(Place { use_by: none, at: stock.size })
-  claim every at, goods in stock {
-    if goods.batch.item is :food(_) and not goods.expires_before(ship - 1) {
-      result.has(Place { use_by: goods.batch.use_by, at })
-    }
-  }
-
-  var places = List<Place>()
-  for at, goods in stock {
-    if goods.batch.item is :food(_) and (goods.batch.use_by else ship) >= ship - 1 {
-      places.push(Place { use_by: goods.batch.use_by, at })
-    }
-  }
-
-  places.push(Place { use_by: none, at: stock.size })
-  in_order_to_try(places)
-}
-
-// They're sorted so that the order of the file's lines only matters among lots of one date.
-fn in_order_to_try(places: [Place]) -> List<Place> {
-  places.sorted_by(place => place.use_by else Int.min_value())
-}
-
 // The islet lasts whichever morning the request comes on, whether its food is eaten last of all or
 // just ahead of any lot that keeps until the ship.
 pub spec fn Request.is_always_enough(self, ship: Size, needs: Needs, stock: [Goods]) -> Bool {
@@ -161,9 +120,9 @@ pub spec fn Request.is_always_enough(self, ship: Size, needs: Needs, stock: [Goo
 fn Request.check(self, ship: Size, needs: Needs, stock: [Goods]) {
   claim @is_always_enough(ship, needs, stock)
 
-  places = all_places(ship, stock)
+  all_places = places.all(ship, stock)
   for day in 0..@day + 1 {
-    if not places.all(place => @is_enough(ship, needs, stock, Delivery { day, place })) {
+    if not all_places.all(place => @is_enough(ship, needs, stock, Delivery { day, place })) {
       panic("an islet that lasts in rehearsal really does")
     }
   }
@@ -178,8 +137,7 @@ fn Search.first_to_fall_short(self, request: Request, first: Day) -> Delivery? {
   for day in first..=request.day {
     if not morning.live_until(day) { panic("no day is short before the request's") }
     place = @places.first_where(place => {
-      goods = request.delivered(day, place.use_by)
-      not morning.lasts_with(goods, @ship, ahead_of: @stock[place.at..])
+      not morning.lasts_with_request(request.delivered(day, place.use_by), place, @ship)
     }) else continue
 
     return Delivery { day, place }
@@ -251,8 +209,8 @@ pub fn to_last_until(
 
   // What a request grows to depends on which place falls short first. The dates are settled first,
   // so that a place among lots of one date only changes a request that falls short there.
-  by_date = Search { ship, needs, stock, places: places_by_date(ship, stock) }
-  anywhere = Search { ship, needs, stock, places: all_places(ship, stock) }
+  by_date = Search { ship, needs, stock, places: places.last_of_each_date(ship, stock) }
+  anywhere = Search { ship, needs, stock, places: places.all(ship, stock) }
   for_dates = by_date.made_enough(nothing)
   loose = anywhere.made_enough(for_dates)
   request = if sack_kg is some(size) {

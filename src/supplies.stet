@@ -41,7 +41,8 @@ pub type Day = Int
 pub data Batch { item: Item, use_by: Day? }
 
 // Sorting by this gives the expiry order, in which goods with no date come last.
-pub fn Batch.expiry(self) -> Day { @use_by else Int.max_value() }
+pub fn expiry(use_by: Day?) -> Day { use_by else Int.max_value() }
+pub fn Batch.expiry(self) -> Day { expiry(@use_by) }
 
 // Goods that an islet can use from the morning of the day `arrives`.
 pub data Goods { batch: Batch, amount: Amount, arrives: Day = 0 }
