@@ -1,4 +1,7 @@
-// Works out what an islet should ask for, to last until the ship.
+// Works out what an islet should ask for, to last until the ship. A request has three stages:
+// 1. A draft grows from nothing, until it's enough whatever date its food has.
+// 2. That's finished, loose or in sacks, so that it's also enough ahead of lots of the same date.
+// 3. The finished request is checked against the real estimate.
 import ./larder
 import ./places { Place }
 import ./rehearsal { Rehearsal }
@@ -75,33 +78,6 @@ fn Request.raised_to(self, least: Request) -> Request {
   }.rounded_up()
 }
 
-// Offers the islet all it could want beyond the request, and adds what it uses of that. Its other
-// goods are used first, since the offered ones don't expire and are listed last.
-fn Request.topped_up(
-  self,
-  ship: Size,
-  needs: Needs,
-  stock: [Goods],
-  delivery: Delivery,
-) -> Request {
-  plenty = Request {
-    ..self,
-    day: delivery.day,
-    water: max_amount,
-    fuel: max_amount,
-    grams: max_amount,
-  }
-
-  at_ship = larder.on_morning_of(ship, needs, @added_to(stock, delivery) + plenty.goods())
-  [water, fuel, grams] = at_ship.stock.last_items(3).map(lot => lot.used.round_up(1000))
-    else panic("the three offered lots are the last")
-  if water + fuel + grams == 0 { panic("an islet that's short uses some of an offer") }
-
-  more = Request { ..self, water: @water + water, fuel: @fuel + fuel, grams: @grams + grams }
-  if [more.water, more.fuel, more.grams].any(amount => amount > max_amount) { fail TooLarge {} }
-  more.rounded_up()
-}
-
 // The islet lasts whichever morning the request comes on, whether its food is eaten last of all or
 // just ahead of any lot that keeps until the ship.
 pub spec fn Request.is_always_enough(self, ship: Size, needs: Needs, stock: [Goods]) -> Bool {
@@ -128,15 +104,15 @@ fn Request.check(self, ship: Size, needs: Needs, stock: [Goods]) {
   }
 }
 
-// Grows requests until an islet lasts with their food in any of these places.
-data Search { ship: Size, needs: Needs, stock: [Goods], places: List<Place> }
+// Grows requests for one islet.
+data Search { ship: Size, needs: Needs, stock: [Goods] }
 
 // Returns the earliest delivery, from the morning `first` on, with which the islet wouldn't last.
-fn Search.first_to_fall_short(self, request: Request, first: Day) -> Delivery? {
+fn Search.first_to_fall_short(self, request: Request, to_try: [Place], first: Day) -> Delivery? {
   var morning = Rehearsal(@needs, @stock)
   for day in first..=request.day {
     if not morning.live_until(day) { panic("no day is short before the request's") }
-    place = @places.first_where(place => {
+    place = to_try.first_where(place => {
       not morning.lasts_with_request(request.delivered(day, place.use_by), place, @ship)
     }) else continue
 
@@ -146,9 +122,30 @@ fn Search.first_to_fall_short(self, request: Request, first: Day) -> Delivery? {
   none
 }
 
+// Offers the islet all it could want beyond the request, and adds what it uses of that. Its other
+// goods are used first, since the offered ones don't expire and are listed last.
+fn Search.topped_up(self, request: Request, delivery: Delivery) -> Request {
+  plenty = Request { ..request, water: max_amount, fuel: max_amount, grams: max_amount }
+  offered = request.added_to(@stock, delivery) + plenty.delivered(delivery.day, none)
+  at_ship = larder.on_morning_of(@ship, @needs, offered)
+  [water, fuel, grams] = at_ship.stock.last_items(3).map(lot => lot.used.round_up(whole_unit))
+    else panic("the three offered lots are the last")
+  if water + fuel + grams == 0 { panic("an islet that's short uses some of an offer") }
+
+  more = Request {
+    ..request,
+    water: request.water + water,
+    fuel: request.fuel + fuel,
+    grams: request.grams + grams,
+  }
+
+  if [more.water, more.fuel, more.grams].any(amount => amount > max_amount) { fail TooLarge {} }
+  more.rounded_up()
+}
+
 // Tops up the request until no delivery falls short. Each round starts again from `first`, since
 // more fuel can cost water on a morning that had enough, and more water can cost fuel.
-fn Search.made_enough_from(self, request: Request, first: Day) -> Request {
+fn Search.made_enough_from(self, request: Request, to_try: [Place], first: Day) -> Request {
   claim if succeeds { result.day == request.day and result.food == request.food }
   claim if succeeds {
     result.sack_kg == request.sack_kg
@@ -160,23 +157,40 @@ fn Search.made_enough_from(self, request: Request, first: Day) -> Request {
   claim if succeeds and request.has_no_part_sack() { result.has_no_part_sack() }
 
   var grown = copy request
-  while @first_to_fall_short(grown, first) is some(delivery) {
-    grown = grown.topped_up(@ship, @needs, @stock, delivery)
+  while @first_to_fall_short(grown, to_try, first) is some(delivery) {
+    grown = @topped_up(grown, delivery)
   }
 
   grown
 }
 
-// Makes the request enough on its own day, and then on every earlier morning too.
-fn Search.made_enough(self, request: Request) -> Request {
-  @made_enough_from(@made_enough_from(request, request.day), 0)
+// Makes the request enough with its food in any of these places: first on its own day, and then on
+// every earlier morning too.
+fn Search.made_enough(self, request: Request, to_try: [Place]) -> Request {
+  on_its_day = @made_enough_from(request, to_try, first: request.day)
+  @made_enough_from(on_its_day, to_try, first: 0)
 }
 
-// The rest of a sack may be cooked ahead of food that takes less water or fuel, so a request that
-// was enough has to be made enough again.
-fn Search.in_sacks(self, loose: Request, sack_kg: SackKg) -> Request {
-  rounded = Request { ..loose, sack_kg }.rounded_up()
-  if rounded.grams == loose.grams { rounded } else { @made_enough(rounded) }
+// What a request grows to depends on which place falls short first. A draft settles the dates
+// alone, so that a place among lots of one date only changes a request that falls short there.
+fn Search.drafted(self, request: Request) -> Request {
+  @made_enough(request, places.last_of_each_date(@ship, @stock))
+}
+
+fn Search.finished(self, draft: Request) -> Request {
+  @made_enough(draft, places.all(@ship, @stock))
+}
+
+fn Search.finished_in_sacks(self, draft: Request, sack_kg: SackKg) -> Request {
+  loose = @finished(draft)
+
+  // The rest of a sack may be cooked ahead of food that takes less water or fuel, so a draft that
+  // gains food has to be made enough again.
+  rounded = Request { ..draft, sack_kg }.rounded_up()
+  in_sacks = if rounded.grams == draft.grams { rounded } else { @drafted(rounded) }
+
+  // Sacks never mean less of anything, even where they'd make some water or fuel needless.
+  @finished(in_sacks.raised_to(loose))
 }
 
 // Returns the whole litres, and kilograms or sacks of `food`, that the islet needs from its first
@@ -205,18 +219,12 @@ pub fn to_last_until(
   }
 
   shortage = try larder.shortage_before(ship, needs, stock)
-  nothing = Request { day: shortage.day, water: 0, fuel: 0, food, grams: 0 }
-
-  // What a request grows to depends on which place falls short first. The dates are settled first,
-  // so that a place among lots of one date only changes a request that falls short there.
-  by_date = Search { ship, needs, stock, places: places.last_of_each_date(ship, stock) }
-  anywhere = Search { ship, needs, stock, places: places.all(ship, stock) }
-  for_dates = by_date.made_enough(nothing)
-  loose = anywhere.made_enough(for_dates)
+  search = Search { ship, needs, stock }
+  draft = search.drafted(Request { day: shortage.day, water: 0, fuel: 0, food, grams: 0 })
   request = if sack_kg is some(size) {
-    anywhere.made_enough(by_date.in_sacks(for_dates, size).raised_to(loose))
+    search.finished_in_sacks(draft, size)
   } else {
-    loose
+    search.finished(draft)
   }
 
   request.check(ship, needs, stock)
