@@ -1,6 +1,7 @@
 // These tests run the real main, and the real Python module, on a simulated machine.
 import server/scenarios { CommandResult, run_command, start_command }
 import ./counts { Count, date_on }
+import ./end_to_end/reports
 
 const example: [u8] = embed "../examples/atoll.json"
 const example_report: [u8] = embed "../examples/atoll.txt"
@@ -110,28 +111,9 @@ test "a request has the fuel that breadfruit would take if it came on the day of
     lot("tinned fish", 350, "2027-01-20"),
   ]
   fenua_loa = islet("Fenua Loa", stock, adults: 20, children: 10, under_fives: 5)
-  expect report_on(count_of("2027-02-07", [fenua_loa])) == """
-    Stock counted on 2027-01-08. Next ship on 2027-02-07, in 30 days.
-    Old days are stock divided by use. New days allow for spoilage, cooking and transfers.
-
-    Islet      Old days  New days  First shortage            Lasts until the ship?
-    Fenua Loa        46        10  2027-01-18, cooking fuel  NO, 20 days early
-
-    Islet      Needed from  Quantity to request
-    Fenua Loa  2027-01-18   69 L of fuel
-    Each request must arrive all together, by the morning of its date, and keep until the ship.
-    Extra goods or mixed use-by dates can leave an islet short. Enter them as transfers to check.
-
-    Fenua Loa needs 70,000 kcal and 86.5 L to drink each day. Until the ship, with no request:
-    Item              Opening  Sent  Received   Used  Spoiled  Left over
-    water (L)           4,000     0         0  2,595        0      1,405
-    fuel (L)                0     0         0      0        0          0
-    breadfruit (kg)       700     0         0      0      700          0
-    rice (kg)             700     0         0      0        0        700
-    tinned fish (kg)      350     0         0    350        0          0
-    Of the water used, 2,595 L is for drinking and 0 L for cooking.
-
-    """
+  printed = report_on(count_of("2027-02-07", [fenua_loa]))
+  expect reports.requests(printed) == ["Fenua Loa 2027-01-18 69 L of fuel"]
+  expect printed == reports.saved("fuel_for_breadfruit")
 }
 
 test "a request grows for a single delivery day between the count and its date" {
@@ -142,53 +124,16 @@ test "a request grows for a single delivery day between the count and its date" 
     lot("rice", 40, "2027-07-27"),
     lot("tinned fish", 100, "2028-12-08"),
   ]
-  expect report_on(count_of("2027-01-22", [islet("Motu Iti", stock, adults: 10)])) == """
-    Stock counted on 2027-01-08. Next ship on 2027-01-22, in 14 days.
-    Old days are stock divided by use. New days allow for spoilage, cooking and transfers.
-
-    Islet     Old days  New days  First shortage              Lasts until the ship?
-    Motu Iti         6         6  2027-01-14, drinking water  NO, 8 days early
-
-    Islet     Needed from  Quantity to request
-    Motu Iti  2027-01-14   325 L of water, 7 L of fuel
-    Each request must arrive all together, by the morning of its date, and keep until the ship.
-    Extra goods or mixed use-by dates can leave an islet short. Enter them as transfers to check.
-
-    Motu Iti needs 23,000 kcal and 30 L to drink each day. Until the ship, with no request:
-    Item              Opening  Sent  Received  Used  Spoiled  Left over
-    water (L)             200     0         0   200        0          0
-    fuel (L)                0     0         0     0        0          0
-    breadfruit (kg)        50     0         0     0       50          0
-    tinned fish (kg)      150     0         0   150        0          0
-    rice (kg)              40     0         0     0        0         40
-    Of the water used, 200 L is for drinking and 0 L for cooking.
-
-    """
+  printed = report_on(count_of("2027-01-22", [islet("Motu Iti", stock, adults: 10)]))
+  expect reports.requests(printed) == ["Motu Iti 2027-01-14 325 L of water, 7 L of fuel"]
+  expect printed == reports.saved("one_delivery_day")
 }
 
 test "a request has the water for the rice that its fuel would cook if it came early" {
   stock = [lot("water", 300), lot("rice", 100, "2027-07-27"), lot("tinned fish", 200, "2028-12-08")]
-  expect report_on(count_of("2027-01-22", [islet("Motu Iti", stock, adults: 10)])) == """
-    Stock counted on 2027-01-08. Next ship on 2027-01-22, in 14 days.
-    Old days are stock divided by use. New days allow for spoilage, cooking and transfers.
-
-    Islet     Old days  New days  First shortage              Lasts until the ship?
-    Motu Iti        10        10  2027-01-18, drinking water  NO, 4 days early
-
-    Islet     Needed from  Quantity to request
-    Motu Iti  2027-01-18   299 L of water, 9 L of fuel
-    Each request must arrive all together, by the morning of its date, and keep until the ship.
-    Extra goods or mixed use-by dates can leave an islet short. Enter them as transfers to check.
-
-    Motu Iti needs 23,000 kcal and 30 L to drink each day. Until the ship, with no request:
-    Item              Opening  Sent  Received  Used  Spoiled  Left over
-    water (L)             300     0         0   300        0          0
-    fuel (L)                0     0         0     0        0          0
-    rice (kg)             100     0         0     0        0        100
-    tinned fish (kg)      200     0         0   161        0         39
-    Of the water used, 300 L is for drinking and 0 L for cooking.
-
-    """
+  printed = report_on(count_of("2027-01-22", [islet("Motu Iti", stock, adults: 10)]))
+  expect reports.requests(printed) == ["Motu Iti 2027-01-18 299 L of water, 9 L of fuel"]
+  expect printed == reports.saved("water_for_early_fuel")
 }
 
 // Fale sends these to Motu Iti, which has the given stock and some tins.
@@ -208,33 +153,10 @@ test "a transfer may arrive on its use-by date, or on the day of the ship" {
     arriving("2027-01-12", lot("breadfruit", 20, "2027-01-12")),
     arriving("2027-01-18", lot("water", 600)),
   ]
-  expect report_on(sent_to_motu_iti(transfers, [lot("water", 400), lot("fuel", 5)])) == """
-    Stock counted on 2027-01-08. Next ship on 2027-01-18, in 10 days.
-    Old days are stock divided by use. New days allow for spoilage, cooking and transfers.
-
-    Islet     Old days  New days  First shortage    Lasts until the ship?
-    Motu Iti        13        26  2027-02-03, food  yes
-    Fale            30        29  2027-02-06, food  yes
-
-    Nothing needs to be requested.
-
-    Motu Iti needs 23,000 kcal and 30 L to drink each day. Until the ship, with no request:
-    Item              Opening  Sent  Received  Used  Spoiled  Left over
-    water (L)             400     0       600   310        0        690
-    fuel (L)                5     0         0     1        0          4
-    tinned fish (kg)      300     0         0   105        0        195
-    breadfruit (kg)         0     0        20    20        0          0
-    Of the water used, 300 L is for drinking and 10 L for cooking.
-
-    Fale needs 23,000 kcal and 30 L to drink each day. Until the ship, with no request:
-    Item              Opening  Sent  Received  Used  Spoiled  Left over
-    water (L)           2,000   600         0   340        0      1,060
-    fuel (L)               50     0         0     4        0         46
-    breadfruit (kg)       100    20         0    80        0          0
-    tinned fish (kg)      300     0         0    75        0        225
-    Of the water used, 300 L is for drinking and 40 L for cooking.
-
-    """
+  printed = report_on(sent_to_motu_iti(transfers, [lot("water", 400), lot("fuel", 5)]))
+  expect reports.account(printed, "Motu Iti").has("water (L) 400 0 600 310 0 690")
+  expect reports.account(printed, "Motu Iti").has("breadfruit (kg) 0 0 20 20 0 0")
+  expect printed == reports.saved("last_day_transfers")
 }
 
 test "a transfer that arrives after the ship is refused" with scenarios {
@@ -287,52 +209,11 @@ test "a mistake in the file has the same exit code with a boat" with scenarios {
 }
 
 test "a boat helps on the morning of the first shortage, but not after it" {
-  expect report_with_boat(example, Date { year: 2027, month: 2, day: 1 }) == """
-    Suggested transfers, to arrive on the morning of 2027-02-01:
-    From  To         Quantity        Use by
-    Fale  Fenua Loa  690 L of water  -
-    Fale  Fenua Loa  10 L of fuel    -
-    The report below counts them as planned.
-    Motu Iti is still short: the boat comes too late.
-
-    Stock counted on 2027-01-08. Next ship on 2027-02-07, in 30 days.
-    Old days are stock divided by use. New days allow for spoilage, cooking and transfers.
-
-    Islet      Old days  New days  First shortage              Lasts until the ship?
-    Motu Iti         34        17  2027-01-25, food            NO, 13 days early
-    Fenua Loa        34        30  2027-02-07, drinking water  yes
-    Fale             43        41  2027-02-18, drinking water  yes
-
-    Islet     Needed from  Quantity to request
-    Motu Iti  2027-01-25   142 kg of rice
-    Each request must arrive all together, by the morning of its date, and keep until the ship.
-    Extra goods or mixed use-by dates can leave an islet short. Enter them as transfers to check.
-
-    Motu Iti needs 42,000 kcal and 51.9 L to drink each day. Until the ship, with no request:
-    Item             Opening  Sent  Received    Used  Spoiled  Left over
-    water (L)          2,600     0         0   1,962        0        638
-    fuel (L)              40     0         0  25.504        0     14.496
-    breadfruit (kg)      900     0         0     210      690          0
-    rice (kg)            150     0         0     150        0          0
-    Of the water used, 1,557 L is for drinking and 405 L for cooking.
-
-    Fenua Loa needs 70,000 kcal and 86.5 L to drink each day. Until the ship, with no request:
-    Item              Opening  Sent  Received    Used  Spoiled  Left over
-    water (L)           3,000     0       690   3,690        0          0
-    fuel (L)               20     0        35  54.764        0      0.236
-    rice (kg)             700     0         0   547.5        0      152.5
-    tinned fish (kg)       70     0         0  64.528        0      5.472
-    Of the water used, 2,595 L is for drinking and 1,095 L for cooking.
-
-    Fale needs 195,000 kcal and 243 L to drink each day. Until the ship, with no request:
-    Item              Opening  Sent  Received       Used  Spoiled  Left over
-    water (L)          15,000   690         0  10,540.02        0   3,769.98
-    fuel (L)              260    35         0     162.51        0      62.49
-    rice (kg)           2,200     0         0   1,625.01        0     574.99
-    tinned fish (kg)      300     0         0          0        0        300
-    Of the water used, 7,290 L is for drinking and 3,250.02 L for cooking.
-
-    """
+  printed = report_with_boat(example, Date { year: 2027, month: 2, day: 1 })
+  expect reports.suggestions(printed)
+    == ["Fale Fenua Loa 690 L of water -", "Fale Fenua Loa 10 L of fuel -"]
+  expect reports.still_short(printed) == ["Motu Iti is still short: the boat comes too late."]
+  expect printed == reports.saved("late_boat")
 }
 
 fn january(day: Int) -> Date { Date { year: 2027, month: 1, day } }
@@ -351,85 +232,22 @@ test "a boat takes what would spoil first, but nothing that has expired" {
     islet("Fale", fale, adults: 10),
     islet("Motu Iti", motu_iti, adults: 10),
   ]
-  expect report_with_boat(count_of("2027-01-18", islets), january(10)) == """
-    Suggested transfers, to arrive on the morning of 2027-01-10:
-    From   To        Quantity              Use by
-    Fale   Motu Iti  44 kg of breadfruit   2027-01-12
-    Fale   Motu Iti  2 kg of tinned fish   2028-08-30
-    Store  Motu Iti  45 kg of tinned fish  2028-12-08
-    The report below counts them as planned.
-
-    Stock counted on 2027-01-08. Next ship on 2027-01-18, in 10 days.
-    Old days are stock divided by use. New days allow for spoilage, cooking and transfers.
-
-    Islet     Old days  New days  First shortage     Lasts until the ship?
-    Fale            12        10  2027-01-18, food   yes
-    Motu Iti         4        10  2027-01-18, food   yes
-    Store            -         -  nobody lives here  yes
-
-    Nothing needs to be requested.
-
-    Fale needs 23,000 kcal and 30 L to drink each day. Until the ship, with no request:
-    Item              Opening  Sent  Received   Used  Spoiled  Left over
-    water (L)           1,000     0         0  357.5        0      642.5
-    fuel (L)               20     0         0   5.75        0      14.25
-    breadfruit (kg)     160.5    44         0    115      1.5          0
-    tinned fish (kg)       60     2         0   57.5        0        0.5
-    Of the water used, 300 L is for drinking and 57.5 L for cooking.
-
-    Motu Iti needs 23,000 kcal and 30 L to drink each day. Until the ship, with no request:
-    Item              Opening  Sent  Received  Used  Spoiled  Left over
-    water (L)             500     0         0   322        0        178
-    fuel (L)                5     0         0   2.2        0        2.8
-    tinned fish (kg)       46     0        47    93        0          0
-    breadfruit (kg)         0     0        44    44        0          0
-    Of the water used, 300 L is for drinking and 22 L for cooking.
-
-    Store needs 0 kcal and 0 L to drink each day. Until the ship, with no request:
-    Item              Opening  Sent  Received  Used  Spoiled  Left over
-    water (L)               0     0         0     0        0          0
-    fuel (L)                0     0         0     0        0          0
-    tinned fish (kg)      200    45         0     0        0        155
-    breadfruit (kg)        50     0         0     0       50          0
-    Of the water used, 0 L is for drinking and 0 L for cooking.
-
-    """
+  printed = report_with_boat(count_of("2027-01-18", islets), january(10))
+  expect reports.suggestions(printed) == [
+    "Fale Motu Iti 44 kg of breadfruit 2027-01-12",
+    "Fale Motu Iti 2 kg of tinned fish 2028-08-30",
+    "Store Motu Iti 45 kg of tinned fish 2028-12-08",
+  ]
+  expect printed == reports.saved("first_to_spoil")
 }
 
 test "a boat brings no fuel or rice that would cost drinking water" {
   store = [lot("water", 100), lot("fuel", 50), lot("rice", 500, "2027-07-27")]
   motu_iti = [lot("water", 215.5), lot("tinned fish", 120, "2028-12-08")]
   islets = [islet("Store", store, adults: 0), islet("Motu Iti", motu_iti, adults: 10)]
-  expect report_with_boat(count_of("2027-01-18", islets), january(9)) == """
-    Suggested transfers, to arrive on the morning of 2027-01-09:
-    From   To        Quantity       Use by
-    Store  Motu Iti  85 L of water  -
-    The report below counts them as planned.
-
-    Stock counted on 2027-01-08. Next ship on 2027-01-18, in 10 days.
-    Old days are stock divided by use. New days allow for spoilage, cooking and transfers.
-
-    Islet     Old days  New days  First shortage              Lasts until the ship?
-    Motu Iti         7        10  2027-01-18, drinking water  yes
-    Store            -         -  nobody lives here           yes
-
-    Nothing needs to be requested.
-
-    Motu Iti needs 23,000 kcal and 30 L to drink each day. Until the ship, with no request:
-    Item              Opening  Sent  Received  Used  Spoiled  Left over
-    water (L)           215.5     0        85   300        0        0.5
-    fuel (L)                0     0         0     0        0          0
-    tinned fish (kg)      120     0         0   115        0          5
-    Of the water used, 300 L is for drinking and 0 L for cooking.
-
-    Store needs 0 kcal and 0 L to drink each day. Until the ship, with no request:
-    Item       Opening  Sent  Received  Used  Spoiled  Left over
-    water (L)      100    85         0     0        0         15
-    fuel (L)        50     0         0     0        0         50
-    rice (kg)      500     0         0     0        0        500
-    Of the water used, 0 L is for drinking and 0 L for cooking.
-
-    """
+  printed = report_with_boat(count_of("2027-01-18", islets), january(9))
+  expect reports.suggestions(printed) == ["Store Motu Iti 85 L of water -"]
+  expect printed == reports.saved("only_water")
 }
 
 test "an islet that can be made to last is served before one that can only gain days" {
@@ -443,57 +261,15 @@ test "an islet that can be made to last is served before one that can only gain 
     islet("Fale", fale, adults: 10),
     islet("Store", store, adults: 0),
   ]
-  expect report_with_boat(count_of("2027-01-18", islets), january(9)) == """
-    Suggested transfers, to arrive on the morning of 2027-01-09:
-    From   To         Quantity       Use by
-    Fale   Fenua Loa  60 L of water  -
-    Fale   Motu Iti   40 L of water  -
-    Store  Motu Iti   50 L of water  -
-    The report below counts them as planned.
-    Motu Iti is still short: too little is spare on the islets that last.
-
-    Stock counted on 2027-01-08. Next ship on 2027-01-18, in 10 days.
-    Old days are stock divided by use. New days allow for spoilage, cooking and transfers.
-
-    Islet      Old days  New days  First shortage              Lasts until the ship?
-    Motu Iti          2         5  2027-01-13, drinking water  NO, 5 days early
-    Fenua Loa         8        10  2027-01-18, drinking water  yes
-    Fale             10        10  2027-01-18, drinking water  yes
-    Store             -         -  nobody lives here           yes
-
-    Islet     Needed from  Quantity to request
-    Motu Iti  2027-01-13   150 L of water
-    Each request must arrive all together, by the morning of its date, and keep until the ship.
-    Extra goods or mixed use-by dates can leave an islet short. Enter them as transfers to check.
-
-    Motu Iti needs 23,000 kcal and 30 L to drink each day. Until the ship, with no request:
-    Item              Opening  Sent  Received  Used  Spoiled  Left over
-    water (L)              60     0        90   150        0          0
-    fuel (L)                0     0         0     0        0          0
-    tinned fish (kg)      115     0         0   115        0          0
-    Of the water used, 150 L is for drinking and 0 L for cooking.
-
-    Fenua Loa needs 23,000 kcal and 30 L to drink each day. Until the ship, with no request:
-    Item              Opening  Sent  Received  Used  Spoiled  Left over
-    water (L)             240     0        60   300        0          0
-    fuel (L)                0     0         0     0        0          0
-    tinned fish (kg)      115     0         0   115        0          0
-    Of the water used, 300 L is for drinking and 0 L for cooking.
-
-    Fale needs 23,000 kcal and 30 L to drink each day. Until the ship, with no request:
-    Item              Opening  Sent  Received  Used  Spoiled  Left over
-    water (L)           400.9   100         0   300        0        0.9
-    fuel (L)                0     0         0     0        0          0
-    tinned fish (kg)      115     0         0   115        0          0
-    Of the water used, 300 L is for drinking and 0 L for cooking.
-
-    Store needs 0 kcal and 0 L to drink each day. Until the ship, with no request:
-    Item       Opening  Sent  Received  Used  Spoiled  Left over
-    water (L)       70    50         0     0        0         20
-    fuel (L)         0     0         0     0        0          0
-    Of the water used, 0 L is for drinking and 0 L for cooking.
-
-    """
+  printed = report_with_boat(count_of("2027-01-18", islets), january(9))
+  expect reports.suggestions(printed) == [
+    "Fale Fenua Loa 60 L of water -",
+    "Fale Motu Iti 40 L of water -",
+    "Store Motu Iti 50 L of water -",
+  ]
+  expect reports.still_short(printed)
+    == ["Motu Iti is still short: too little is spare on the islets that last."]
+  expect printed == reports.saved("served_first")
 }
 
 test "an islet that has been helped may send" {
@@ -507,45 +283,10 @@ test "an islet that has been helped may send" {
   ]
   promise =
     `{"from": "Store", "to": "Fenua Loa", "arrives": "2027-01-11", "item": "water", "amount": 40}`
-  expect report_with_boat(count_of("2027-01-18", islets, promise), january(8)) == """
-    Suggested transfers, to arrive on the morning of 2027-01-08:
-    From      To         Quantity              Use by
-    Store     Motu Iti   46 kg of tinned fish  2028-12-08
-    Motu Iti  Fenua Loa  50 L of water         -
-    The report below counts them as planned.
-
-    Stock counted on 2027-01-08. Next ship on 2027-01-18, in 10 days.
-    Old days are stock divided by use. New days allow for spoilage, cooking and transfers.
-
-    Islet      Old days  New days  First shortage              Lasts until the ship?
-    Fenua Loa         7        10  2027-01-18, drinking water  yes
-    Motu Iti          6        10  2027-01-18, food            yes
-    Store             -         -  nobody lives here           yes
-
-    Nothing needs to be requested.
-
-    Fenua Loa needs 23,000 kcal and 30 L to drink each day. Until the ship, with no request:
-    Item              Opening  Sent  Received  Used  Spoiled  Left over
-    water (L)             210     0        90   300        0          0
-    fuel (L)                0     0         0     0        0          0
-    tinned fish (kg)      115     0         0   115        0          0
-    Of the water used, 300 L is for drinking and 0 L for cooking.
-
-    Motu Iti needs 23,000 kcal and 30 L to drink each day. Until the ship, with no request:
-    Item              Opening  Sent  Received  Used  Spoiled  Left over
-    water (L)             400    50         0   300        0         50
-    fuel (L)                0     0         0     0        0          0
-    tinned fish (kg)       69     0        46   115        0          0
-    Of the water used, 300 L is for drinking and 0 L for cooking.
-
-    Store needs 0 kcal and 0 L to drink each day. Until the ship, with no request:
-    Item              Opening  Sent  Received  Used  Spoiled  Left over
-    water (L)              40    40         0     0        0          0
-    fuel (L)                0     0         0     0        0          0
-    tinned fish (kg)       50    46         0     0        0          4
-    Of the water used, 0 L is for drinking and 0 L for cooking.
-
-    """
+  printed = report_with_boat(count_of("2027-01-18", islets, promise), january(8))
+  expect reports.suggestions(printed)
+    == ["Store Motu Iti 46 kg of tinned fish 2028-12-08", "Motu Iti Fenua Loa 50 L of water -"]
+  expect printed == reports.saved("helped_sender")
 }
 
 test "two short islets don't swap" {
@@ -557,47 +298,13 @@ test "two short islets don't swap" {
     islet("Motu Iti", motu_iti, adults: 10),
     islet("Fenua Loa", fenua_loa, adults: 10),
   ]
-  expect report_with_boat(count_of("2027-01-18", islets), january(9)) == """
-    No transfers are suggested.
-    Motu Iti is still short: too little is spare on the islets that last.
-    Fenua Loa is still short: too little is spare on the islets that last.
-
-    Stock counted on 2027-01-08. Next ship on 2027-01-18, in 10 days.
-    Old days are stock divided by use. New days allow for spoilage, cooking and transfers.
-
-    Islet      Old days  New days  First shortage              Lasts until the ship?
-    Motu Iti          5         5  2027-01-13, drinking water  NO, 5 days early
-    Fenua Loa         8         8  2027-01-16, food            NO, 2 days early
-    Fale             10        10  2027-01-18, drinking water  yes
-
-    Islet      Needed from  Quantity to request
-    Motu Iti   2027-01-13   150 L of water
-    Fenua Loa  2027-01-16   2 L of fuel, 13 kg of rice
-    Each request must arrive all together, by the morning of its date, and keep until the ship.
-    Extra goods or mixed use-by dates can leave an islet short. Enter them as transfers to check.
-
-    Motu Iti needs 23,000 kcal and 30 L to drink each day. Until the ship, with no request:
-    Item              Opening  Sent  Received  Used  Spoiled  Left over
-    water (L)             150     0         0   150        0          0
-    fuel (L)                0     0         0     0        0          0
-    tinned fish (kg)      500     0         0   115        0        385
-    Of the water used, 150 L is for drinking and 0 L for cooking.
-
-    Fenua Loa needs 23,000 kcal and 30 L to drink each day. Until the ship, with no request:
-    Item              Opening  Sent  Received  Used  Spoiled  Left over
-    water (L)             900     0         0   300        0        600
-    fuel (L)                0     0         0     0        0          0
-    tinned fish (kg)       92     0         0    92        0          0
-    Of the water used, 300 L is for drinking and 0 L for cooking.
-
-    Fale needs 23,000 kcal and 30 L to drink each day. Until the ship, with no request:
-    Item              Opening  Sent  Received  Used  Spoiled  Left over
-    water (L)             300     0         0   300        0          0
-    fuel (L)                0     0         0     0        0          0
-    tinned fish (kg)      115     0         0   115        0          0
-    Of the water used, 300 L is for drinking and 0 L for cooking.
-
-    """
+  printed = report_with_boat(count_of("2027-01-18", islets), january(9))
+  expect reports.suggestions(printed) == []
+  expect reports.still_short(printed) == [
+    "Motu Iti is still short: too little is spare on the islets that last.",
+    "Fenua Loa is still short: too little is spare on the islets that last.",
+  ]
+  expect printed == reports.saved("no_swap")
 }
 
 // Writes a printed suggestion as the coordinator would enter it in the file.
@@ -659,44 +366,13 @@ fn with_rice(name: Str, kg: F64) -> Text {
 
 test "each islet's request is rounded up to its own sacks" {
   islets = [with_rice("Tepuka", 39), with_rice("Vasafua", 38), with_rice("Fualopa", 63.5)]
-  expect report_on(with_sack(count_of("2027-01-18", islets), "rice", 25)) == """
-    Stock counted on 2027-01-08. Next ship on 2027-01-18, in 10 days.
-    Old days are stock divided by use. New days allow for spoilage, cooking and transfers.
-
-    Islet    Old days  New days  First shortage    Lasts until the ship?
-    Vasafua         5         5  2027-01-13, food  NO, 5 days early
-    Tepuka          6         6  2027-01-14, food  NO, 4 days early
-    Fualopa         9         9  2027-01-17, food  NO, 1 day early
-
-    Islet    Needed from  Quantity to request
-    Vasafua  2027-01-13   50 kg of rice (2 sacks)
-    Tepuka   2027-01-14   25 kg of rice (1 sack)
-    Fualopa  2027-01-17   25 kg of rice (1 sack)
-    Each request must arrive all together, by the morning of its date, and keep until the ship.
-    Extra goods or mixed use-by dates can leave an islet short. Enter them as transfers to check.
-
-    Vasafua needs 23,000 kcal and 30 L to drink each day. Until the ship, with no request:
-    Item       Opening  Sent  Received   Used  Spoiled  Left over
-    water (L)    1,000     0         0    376        0        624
-    fuel (L)        20     0         0  3.801        0     16.199
-    rice (kg)       38     0         0     38        0          0
-    Of the water used, 300 L is for drinking and 76 L for cooking.
-
-    Tepuka needs 23,000 kcal and 30 L to drink each day. Until the ship, with no request:
-    Item       Opening  Sent  Received   Used  Spoiled  Left over
-    water (L)    1,000     0         0    378        0        622
-    fuel (L)        20     0         0  3.901        0     16.099
-    rice (kg)       39     0         0     39        0          0
-    Of the water used, 300 L is for drinking and 78 L for cooking.
-
-    Fualopa needs 23,000 kcal and 30 L to drink each day. Until the ship, with no request:
-    Item       Opening  Sent  Received   Used  Spoiled  Left over
-    water (L)    1,000     0         0    427        0        573
-    fuel (L)        20     0         0  6.351        0     13.649
-    rice (kg)     63.5     0         0   63.5        0          0
-    Of the water used, 300 L is for drinking and 127 L for cooking.
-
-    """
+  printed = report_on(with_sack(count_of("2027-01-18", islets), "rice", 25))
+  expect reports.requests(printed) == [
+    "Vasafua 2027-01-13 50 kg of rice (2 sacks)",
+    "Tepuka 2027-01-14 25 kg of rice (1 sack)",
+    "Fualopa 2027-01-17 25 kg of rice (1 sack)",
+  ]
+  expect printed == reports.saved("own_sacks")
 }
 
 test "no water or fuel is requested for rice that will be left over" {
@@ -717,40 +393,10 @@ test "a thousand sacks are written with a comma" {
 
 test "the requests under a boat are in sacks, but its suggestions aren't" {
   loose = count_of("2027-01-18", [with_rice("Tepuka", 20), with_rice("Fale", 80)])
-  expect report_with_boat(with_sack(loose, "rice", 25), january(10)) == """
-    Suggested transfers, to arrive on the morning of 2027-01-10:
-    From  To      Quantity       Use by
-    Fale  Tepuka  12 kg of rice  2027-09-30
-    The report below counts them as planned.
-    Tepuka is still short: too little is spare on the islets that last.
-
-    Stock counted on 2027-01-08. Next ship on 2027-01-18, in 10 days.
-    Old days are stock divided by use. New days allow for spoilage, cooking and transfers.
-
-    Islet   Old days  New days  First shortage    Lasts until the ship?
-    Tepuka         3         5  2027-01-13, food  NO, 5 days early
-    Fale          12        10  2027-01-18, food  yes
-
-    Islet   Needed from  Quantity to request
-    Tepuka  2027-01-13   50 kg of rice (2 sacks)
-    Each request must arrive all together, by the morning of its date, and keep until the ship.
-    Extra goods or mixed use-by dates can leave an islet short. Enter them as transfers to check.
-
-    Tepuka needs 23,000 kcal and 30 L to drink each day. Until the ship, with no request:
-    Item       Opening  Sent  Received   Used  Spoiled  Left over
-    water (L)    1,000     0         0    364        0        636
-    fuel (L)        20     0         0  3.202        0     16.798
-    rice (kg)       20     0        12     32        0          0
-    Of the water used, 300 L is for drinking and 64 L for cooking.
-
-    Fale needs 23,000 kcal and 30 L to drink each day. Until the ship, with no request:
-    Item       Opening  Sent  Received    Used  Spoiled  Left over
-    water (L)    1,000     0         0  427.78        0     572.22
-    fuel (L)        20     0         0    6.39        0      13.61
-    rice (kg)       80    12         0   63.89        0       4.11
-    Of the water used, 300 L is for drinking and 127.78 L for cooking.
-
-    """
+  printed = report_with_boat(with_sack(loose, "rice", 25), january(10))
+  expect reports.suggestions(printed) == ["Fale Tepuka 12 kg of rice 2027-09-30"]
+  expect reports.requests(printed) == ["Tepuka 2027-01-13 50 kg of rice (2 sacks)"]
+  expect printed == reports.saved("sacks_under_a_boat")
 }
 
 fn from_store(goods: [Text]) -> Text {
@@ -769,27 +415,10 @@ fn beside_uncooked_rice(others: [Text] = [], transfers: Str = "") -> Text {
 }
 
 test "a request comes with a warning about extra goods" {
-  expect report_on(beside_uncooked_rice()) == """
-    Stock counted on 2027-01-08. Next ship on 2027-02-07, in 30 days.
-    Old days are stock divided by use. New days allow for spoilage, cooking and transfers.
-
-    Islet  Old days  New days  First shortage    Lasts until the ship?
-    Motu         30        26  2027-02-03, food  NO, 4 days early
-
-    Islet  Needed from  Quantity to request
-    Motu   2027-02-03   45 kg of tinned fish
-    Each request must arrive all together, by the morning of its date, and keep until the ship.
-    Extra goods or mixed use-by dates can leave an islet short. Enter them as transfers to check.
-
-    Motu needs 23,000 kcal and 30 L to drink each day. Until the ship, with no request:
-    Item              Opening  Sent  Received  Used  Spoiled  Left over
-    water (L)             900     0         0   900        0          0
-    fuel (L)                0     0         0     0        0          0
-    rice (kg)             200     0         0     0      200          0
-    tinned fish (kg)      300     0         0   300        0          0
-    Of the water used, 900 L is for drinking and 0 L for cooking.
-
-    """
+  printed = report_on(beside_uncooked_rice())
+  expect reports.requests(printed) == ["Motu 2027-02-03 45 kg of tinned fish"]
+  expect printed.contains("Extra goods or mixed use-by dates can leave an islet short.")
+  expect printed == reports.saved("extra_goods")
 }
 
 test "entering extra goods as transfers shows the harm that they do" {
@@ -801,38 +430,13 @@ test "entering extra goods as transfers shows the harm that they do" {
 test "an islet that's a litre short sends nothing, and the reason allows for that" {
   fale = islet("Fale", [lot("water", 8999), lot("tinned fish", 9000, "2028-12-08")], adults: 100)
   motu = islet("Motu", [lot("water", 500)], adults: 2)
-  expect report_with_boat(count_of("2027-02-07", [fale, motu]), january(8)) == """
-    No transfers are suggested.
-    Motu is still short: too little is spare on the islets that last.
-    Fale is still short: too little is spare on the islets that last.
-
-    Stock counted on 2027-01-08. Next ship on 2027-02-07, in 30 days.
-    Old days are stock divided by use. New days allow for spoilage, cooking and transfers.
-
-    Islet  Old days  New days  First shortage              Lasts until the ship?
-    Motu          0         0  2027-01-08, food            NO, 30 days early
-    Fale         29        29  2027-02-06, drinking water  NO, 1 day early
-
-    Islet  Needed from  Quantity to request
-    Motu   2027-01-08   4 L of fuel, 39 kg of rice
-    Fale   2027-02-06   1 L of water
-    Each request must arrive all together, by the morning of its date, and keep until the ship.
-    Extra goods or mixed use-by dates can leave an islet short. Enter them as transfers to check.
-
-    Motu needs 4,600 kcal and 6 L to drink each day. Until the ship, with no request:
-    Item       Opening  Sent  Received  Used  Spoiled  Left over
-    water (L)      500     0         0   180        0        320
-    fuel (L)         0     0         0     0        0          0
-    Of the water used, 180 L is for drinking and 0 L for cooking.
-
-    Fale needs 230,000 kcal and 300 L to drink each day. Until the ship, with no request:
-    Item              Opening  Sent  Received   Used  Spoiled  Left over
-    water (L)           8,999     0         0  8,999        0          0
-    fuel (L)                0     0         0      0        0          0
-    tinned fish (kg)    9,000     0         0  3,450        0      5,550
-    Of the water used, 8,999 L is for drinking and 0 L for cooking.
-
-    """
+  printed = report_with_boat(count_of("2027-02-07", [fale, motu]), january(8))
+  expect reports.suggestions(printed) == []
+  expect reports.still_short(printed) == [
+    "Motu is still short: too little is spare on the islets that last.",
+    "Fale is still short: too little is spare on the islets that last.",
+  ]
+  expect printed == reports.saved("a_litre_short")
 }
 
 fn rice_of_two_dates() -> List<Text> {
@@ -853,91 +457,24 @@ fn with_milk_and_fish(transfers: Str = "") -> Text {
 }
 
 test "a request has the water for its rice to be eaten between two lots of one date" {
-  expect report_on(with_milk_and_fish()) == """
-    Stock counted on 2027-01-08. Next ship on 2027-02-07, in 30 days.
-    Old days are stock divided by use. New days allow for spoilage, cooking and transfers.
-
-    Islet  Old days  New days  First shortage              Lasts until the ship?
-    Motu          3         2  2027-01-10, drinking water  NO, 28 days early
-    Store         -         -  nobody lives here           yes
-
-    Islet  Needed from  Quantity to request
-    Motu   2027-01-10   286 L of water, 25 kg of rice (1 sack)
-    Each request must arrive all together, by the morning of its date, and keep until the ship.
-    Extra goods or mixed use-by dates can leave an islet short. Enter them as transfers to check.
-
-    Motu needs 4,600 kcal and 6 L to drink each day. Until the ship, with no request:
-    Item              Opening  Sent  Received   Used  Spoiled  Left over
-    water (L)              20     0         0     20        0          0
-    fuel (L)               10     0         0      0        0         10
-    milk powder (kg)       12     0         0  1.142        0     10.858
-    tinned fish (kg)       30     0         0     30        0          0
-    Of the water used, 12.006 L is for drinking and 7.994 L for cooking.
-
-    Store needs 0 kcal and 0 L to drink each day. Until the ship, with no request:
-    Item       Opening  Sent  Received  Used  Spoiled  Left over
-    water (L)    1,000     0         0     0        0      1,000
-    fuel (L)         0     0         0     0        0          0
-    rice (kg)       25     0         0     0        0         25
-    Of the water used, 0 L is for drinking and 0 L for cooking.
-
-    """
+  printed = report_on(with_milk_and_fish())
+  expect reports.requests(printed) == ["Motu 2027-01-10 286 L of water, 25 kg of rice (1 sack)"]
+  expect printed == reports.saved("between_lots")
 }
 
 test "that request lasts when it's filled from the store's two lots of rice" {
   sent = [lot("water", 286)] + rice_of_two_dates()
-  expect report_on(with_milk_and_fish(from_store(sent))) == """
-    Stock counted on 2027-01-08. Next ship on 2027-02-07, in 30 days.
-    Old days are stock divided by use. New days allow for spoilage, cooking and transfers.
-
-    Islet  Old days  New days  First shortage              Lasts until the ship?
-    Motu          3        30  2027-02-07, drinking water  yes
-    Store         -         -  nobody lives here           yes
-
-    Nothing needs to be requested.
-
-    Motu needs 4,600 kcal and 6 L to drink each day. Until the ship, with no request:
-    Item              Opening  Sent  Received   Used  Spoiled  Left over
-    water (L)              20     0       286    304        0          2
-    fuel (L)               10     0         0  2.003        0      7.997
-    milk powder (kg)       12     0         0     12        0          0
-    tinned fish (kg)       30     0         0  3.008        0     26.992
-    rice (kg)               0     0        25     20        0          5
-    Of the water used, 180 L is for drinking and 124 L for cooking.
-
-    Store needs 0 kcal and 0 L to drink each day. Until the ship, with no request:
-    Item       Opening  Sent  Received  Used  Spoiled  Left over
-    water (L)    1,000   286         0     0        0        714
-    fuel (L)         0     0         0     0        0          0
-    rice (kg)       25    25         0     0        0          0
-    Of the water used, 0 L is for drinking and 0 L for cooking.
-
-    """
+  printed = report_on(with_milk_and_fish(from_store(sent)))
+  expect reports.estimates(printed)[0] == "Motu 3 30 2027-02-07, drinking water yes"
+  expect printed == reports.saved("between_lots_filled")
 }
 
 test "a request has the water for its rice to be eaten ahead of fish dated the eve of the ship" {
   stock = [lot("water", 900), lot("fuel", 30), lot("tinned fish", 300, "2027-02-06")]
   loose = count_of("2027-02-07", [islet("Motu", stock, adults: 10)])
-  expect report_on(with_sack(loose, "rice", 25)) == """
-    Stock counted on 2027-01-08. Next ship on 2027-02-07, in 30 days.
-    Old days are stock divided by use. New days allow for spoilage, cooking and transfers.
-
-    Islet  Old days  New days  First shortage    Lasts until the ship?
-    Motu         26        26  2027-02-03, food  NO, 4 days early
-
-    Islet  Needed from  Quantity to request
-    Motu   2027-02-03   100 L of water, 50 kg of rice (2 sacks)
-    Each request must arrive all together, by the morning of its date, and keep until the ship.
-    Extra goods or mixed use-by dates can leave an islet short. Enter them as transfers to check.
-
-    Motu needs 23,000 kcal and 30 L to drink each day. Until the ship, with no request:
-    Item              Opening  Sent  Received  Used  Spoiled  Left over
-    water (L)             900     0         0   900        0          0
-    fuel (L)               30     0         0     0        0         30
-    tinned fish (kg)      300     0         0   300        0          0
-    Of the water used, 900 L is for drinking and 0 L for cooking.
-
-    """
+  printed = report_on(with_sack(loose, "rice", 25))
+  expect reports.requests(printed) == ["Motu 2027-02-03 100 L of water, 50 kg of rice (2 sacks)"]
+  expect printed == reports.saved("eve_of_the_ship")
 }
 
 // Returns what the only islet of a count is told to request.
@@ -981,76 +518,19 @@ test "fish is sent without the spare rice that would cost drinking water" {
   motu = [lot("water", 900), lot("fuel", 30), lot("tinned fish", 300, "2029-01-31")]
   store = [lot("tinned fish", 400, "2029-01-31"), lot("rice", 200, "2027-09-30")]
   islets = [islet("Motu", motu, adults: 10), islet("Store", store, adults: 0)]
-  expect report_with_boat(count_of("2027-02-07", islets), january(8)) == """
-    Suggested transfers, to arrive on the morning of 2027-01-08:
-    From   To    Quantity              Use by
-    Store  Motu  45 kg of tinned fish  2029-01-31
-    The report below counts them as planned.
-
-    Stock counted on 2027-01-08. Next ship on 2027-02-07, in 30 days.
-    Old days are stock divided by use. New days allow for spoilage, cooking and transfers.
-
-    Islet  Old days  New days  First shortage              Lasts until the ship?
-    Motu         26        30  2027-02-07, drinking water  yes
-    Store         -         -  nobody lives here           yes
-
-    Nothing needs to be requested.
-
-    Motu needs 23,000 kcal and 30 L to drink each day. Until the ship, with no request:
-    Item              Opening  Sent  Received  Used  Spoiled  Left over
-    water (L)             900     0         0   900        0          0
-    fuel (L)               30     0         0     0        0         30
-    tinned fish (kg)      300     0        45   345        0          0
-    Of the water used, 900 L is for drinking and 0 L for cooking.
-
-    Store needs 0 kcal and 0 L to drink each day. Until the ship, with no request:
-    Item              Opening  Sent  Received  Used  Spoiled  Left over
-    water (L)               0     0         0     0        0          0
-    fuel (L)                0     0         0     0        0          0
-    tinned fish (kg)      400    45         0     0        0        355
-    rice (kg)             200     0         0     0        0        200
-    Of the water used, 0 L is for drinking and 0 L for cooking.
-
-    """
+  printed = report_with_boat(count_of("2027-02-07", islets), january(8))
+  expect reports.suggestions(printed) == ["Store Motu 45 kg of tinned fish 2029-01-31"]
+  expect printed == reports.saved("fish_without_rice")
 }
 
 test "so are fish and the fuel for an islet's own rice" {
   motu = [lot("water", 1000), lot("rice", 50, "2027-06-30"), lot("tinned fish", 200, "2029-01-31")]
   store = [lot("fuel", 40), lot("tinned fish", 60, "2029-01-31"), lot("rice", 200, "2027-09-30")]
   islets = [islet("Motu", motu, adults: 10), islet("Store", store, adults: 0)]
-  expect report_with_boat(count_of("2027-02-07", islets), january(8)) == """
-    Suggested transfers, to arrive on the morning of 2027-01-08:
-    From   To    Quantity              Use by
-    Store  Motu  5 L of fuel           -
-    Store  Motu  56 kg of tinned fish  2029-01-31
-    The report below counts them as planned.
-
-    Stock counted on 2027-01-08. Next ship on 2027-02-07, in 30 days.
-    Old days are stock divided by use. New days allow for spoilage, cooking and transfers.
-
-    Islet  Old days  New days  First shortage              Lasts until the ship?
-    Motu         25        30  2027-02-07, drinking water  yes
-    Store         -         -  nobody lives here           yes
-
-    Nothing needs to be requested.
-
-    Motu needs 23,000 kcal and 30 L to drink each day. Until the ship, with no request:
-    Item              Opening  Sent  Received     Used  Spoiled  Left over
-    water (L)           1,000     0         0  999.986        0      0.014
-    fuel (L)                0     0         5        5        0          0
-    rice (kg)              50     0         0   49.993        0      0.007
-    tinned fish (kg)      200     0        56  255.014        0      0.986
-    Of the water used, 900 L is for drinking and 99.986 L for cooking.
-
-    Store needs 0 kcal and 0 L to drink each day. Until the ship, with no request:
-    Item              Opening  Sent  Received  Used  Spoiled  Left over
-    water (L)               0     0         0     0        0          0
-    fuel (L)               40     5         0     0        0         35
-    tinned fish (kg)       60    56         0     0        0          4
-    rice (kg)             200     0         0     0        0        200
-    Of the water used, 0 L is for drinking and 0 L for cooking.
-
-    """
+  printed = report_with_boat(count_of("2027-02-07", islets), january(8))
+  expect reports.suggestions(printed)
+    == ["Store Motu 5 L of fuel -", "Store Motu 56 kg of tinned fish 2029-01-31"]
+  expect printed == reports.saved("fish_and_fuel")
 }
 
 test "an islet that's helped in the second round goes on to help another" {
@@ -1060,53 +540,13 @@ test "an islet that's helped in the second round goes on to help another" {
     islet("Fale", [lot("water", 3000), lot("fuel", 6), lot("rice", 192, "2027-09-30")], adults: 10),
     islet("Store", [lot("fuel", 40)], adults: 0),
   ]
-  expect report_with_boat(count_of("2027-02-07", islets), january(8)) == """
-    Suggested transfers, to arrive on the morning of 2027-01-08:
-    From    To      Quantity               Use by
-    Store   Fale    14 L of fuel           -
-    Fale    Tepuka  750 L of water         -
-    Tepuka  Motu    322 kg of tinned fish  2029-01-31
-    The report below counts them as planned.
-
-    Stock counted on 2027-01-08. Next ship on 2027-02-07, in 30 days.
-    Old days are stock divided by use. New days allow for spoilage, cooking and transfers.
-
-    Islet   Old days  New days  First shortage              Lasts until the ship?
-    Motu           2        30  2027-02-07, drinking water  yes
-    Tepuka         5        30  2027-02-07, drinking water  yes
-    Fale          30        30  2027-02-07, food            yes
-    Store          -         -  nobody lives here           yes
-
-    Nothing needs to be requested.
-
-    Motu needs 23,000 kcal and 30 L to drink each day. Until the ship, with no request:
-    Item              Opening  Sent  Received  Used  Spoiled  Left over
-    water (L)             900     0         0   900        0          0
-    fuel (L)                0     0         0     0        0          0
-    tinned fish (kg)       23     0       322   345        0          0
-    Of the water used, 900 L is for drinking and 0 L for cooking.
-
-    Tepuka needs 23,000 kcal and 30 L to drink each day. Until the ship, with no request:
-    Item              Opening  Sent  Received  Used  Spoiled  Left over
-    water (L)             150     0       750   900        0          0
-    fuel (L)                0     0         0     0        0          0
-    tinned fish (kg)      800   322         0   345        0        133
-    Of the water used, 900 L is for drinking and 0 L for cooking.
-
-    Fale needs 23,000 kcal and 30 L to drink each day. Until the ship, with no request:
-    Item       Opening  Sent  Received      Used  Spoiled  Left over
-    water (L)    3,000   750         0  1,283.34        0     966.66
-    fuel (L)         6     0        14     19.17        0       0.83
-    rice (kg)      192     0         0    191.67        0       0.33
-    Of the water used, 900 L is for drinking and 383.34 L for cooking.
-
-    Store needs 0 kcal and 0 L to drink each day. Until the ship, with no request:
-    Item       Opening  Sent  Received  Used  Spoiled  Left over
-    water (L)        0     0         0     0        0          0
-    fuel (L)        40    14         0     0        0         26
-    Of the water used, 0 L is for drinking and 0 L for cooking.
-
-    """
+  printed = report_with_boat(count_of("2027-02-07", islets), january(8))
+  expect reports.suggestions(printed) == [
+    "Store Fale 14 L of fuel -",
+    "Fale Tepuka 750 L of water -",
+    "Tepuka Motu 322 kg of tinned fish 2029-01-31",
+  ]
+  expect printed == reports.saved("chain_of_help")
 }
 
 // Each lacks one thing for ten days, and has plenty of another. So help is often passed along.
