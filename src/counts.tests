@@ -1,5 +1,6 @@
 // Stock counts for tests to draw. There are few names and days, so that they often meet and tie.
 import time { Date }
+import ./count_file { CountFile, FileFood, FileIslet, FileLot, FileTransfer }
 
 pub type Place = north | south | east
 pub type Few = Int where 0 <= it <= 9
@@ -114,46 +115,41 @@ pub fn date_on(day: Int) -> Date {
   Date { year: 2028, month: 2, day: 26 }.plus_days(day) else panic("it's only a few days")
 }
 
-pub fn decimal(thousandths: Int) -> Text {
-  "{thousandths / 1000}.{(thousandths % 1000).zero_pad(3)}".without_trailing_zeros()
+fn whole_units(thousandths: Int) -> F64 { F64(thousandths) / 1000 }
+
+fn Count.file_food(self, food: Stocked) -> FileFood {
+  FileFood {
+    name: food.name,
+    kcal_per_kg: food.kcal_per_kg,
+    water_per_kg: whole_units(food.ml_of_water),
+    fuel_per_kg: whole_units(food.ml_of_fuel),
+    sack_kg: @sack_kg(food).map(kg => F64(kg)),
+  }
 }
 
-fn food_json(count: Count, food: Stocked) -> Text {
-  sack = count.sack_kg(food).map(kg => ", \"sack_kg\": {kg}") else ""
-  """
-    \{"name": "{food.name}", "kcal_per_kg": {food.kcal_per_kg}{sack},
-     "water_per_kg": {decimal(food.ml_of_water)}, "fuel_per_kg": {decimal(food.ml_of_fuel)}}
-    """
+fn Line.file_lot(self, amount: Int) -> FileLot {
+  count_file.lot(@item.name, whole_units(amount), @use_by().map(day => "{date_on(day)}"))
 }
 
-fn goods_json(line: Line, amount: Int) -> Text {
-  use_by = line.use_by().map(day => ", \"use_by\": \"{date_on(day)}\"") else ""
-  "\"item\": \"{line.item.name}\", \"amount\": {decimal(amount)}{use_by}"
+fn Count.file_islet(self, place: Place) -> FileIslet {
+  village = @villages[Int(place)]
+  stock = @stock_on(place).map(line => line.file_lot(line.amount()))
+  count_file.islet(place.name, stock, village.adults, village.children, village.under_fives)
 }
 
-fn islet_json(count: Count, place: Place) -> Text {
-  village = count.villages[Int(place)]
-  stock = count.stock_on(place).map(line => "\{{goods_json(line, line.amount())}}")
-  """
-    \{"name": "{place.name}", "adults": {village.adults}, "children": {village.children},
-     "under_fives": {village.under_fives}, "stock": [{stock.join(",")}]}
-    """
+fn Shipment.file_transfer(self) -> FileTransfer {
+  count_file.transfer(@line.place.name, @to.name, "{date_on(@arrives)}", @line.file_lot(@amount))
 }
 
-fn transfer_json(shipment: Shipment) -> Text {
-  """
-    \{"from": "{shipment.line.place.name}", "to": "{shipment.to.name}",
-     "arrives": "{date_on(shipment.arrives)}", {goods_json(shipment.line, shipment.amount)}}
-    """
+pub fn Count.file(self) -> CountFile {
+  CountFile {
+    date: "{date_on(0)}",
+    next_ship: "{date_on(@ship)}",
+    request_food: @request_food().name,
+    foods: Stocked.all.filter(item => item.is_food()).map(food => @file_food(food)),
+    islets: Place.all.map(place => @file_islet(place)),
+    transfers: @shipments().map(shipment => shipment.file_transfer()),
+  }
 }
 
-pub fn Count.json(self, more_transfers: [Text] = []) -> Text {
-  foods = Stocked.all.filter(item => item.is_food()).map(food => food_json(self, food))
-  """
-    \{"date": "{date_on(0)}", "next_ship": "{date_on(@ship)}",
-     "request_food": "{@request_food().name}",
-     "foods": [{foods.join(",")}],
-     "islets": [{Place.all.map(place => islet_json(self, place)).join(",")}],
-     "transfers": [{(@shipments().map(transfer_json) + more_transfers).join(",")}]}
-    """
-}
+pub fn Count.json(self) -> Text { @file().json() }

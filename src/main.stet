@@ -23,12 +23,12 @@ fn report_error(exit_code: u8, message: Str) -> u8 {
   io.report(exit_code, "atoll: {system.unquoted_line(message)}")
 }
 
-fn report_on(source: [u8]) -> Text {
+pub fn report_on(source: [u8]) -> Text {
   atoll = survey.read(source)
   report.write(atoll, outlook.of_atoll(atoll))
 }
 
-fn report_with_boat(source: [u8], date: Date) -> Text {
+pub fn report_with_boat(source: [u8], date: Date) -> Text {
   atoll = survey.read(source)
   suggested = boat.suggest(atoll, time.days_between(atoll.date, date))
   planned = suggested.planned

@@ -1,11 +1,15 @@
 // These tests run the real main, and the real Python module, on a simulated machine.
+import json
 import server/scenarios { CommandResult, run_command, start_command }
+import ./count_file { CountFile, FileIslet, FileLot, FileTransfer, count_of, islet, lot, transfer }
 import ./counts { Count, date_on }
 import ./end_to_end/reports
 
 const example: [u8] = embed "../examples/atoll.json"
 const example_report: [u8] = embed "../examples/atoll.txt"
 const example_boat: [u8] = embed "../examples/boat.txt"
+
+fn example_file() -> CountFile { json.decode<CountFile>(example) }
 
 fn with_count(source: [u8], scene: fn()) {
   scenarios.run(main, autostart: false, files: [("count.json", source.utf8_lossy())], scene)
@@ -24,7 +28,7 @@ fn one_islet(adults: Int, days: Int, date: Str = "2027-01-08", ship: Str = "2027
 }
 
 // Returns the first islet's row of the comparison, with single spaces.
-fn first_row(source: Str) -> Text { report_on(source).lines()[4].words().list().join(" ") }
+fn first_row(source: Str) -> Text { reports.estimates(report_on(source))[0] }
 
 test "the example gives its report" with scenarios {
   with_count(example, () => {
@@ -79,30 +83,6 @@ test "lost output is reported" with scenarios {
   })
 }
 
-fn lot(item: Str, amount: F64, use_by: Str? = none) -> Text {
-  date = use_by.map(last => ", \"use_by\": \"{last}\"") else ""
-  "\{\"item\": \"{item}\", \"amount\": {amount}{date}}"
-}
-
-fn islet(name: Str, stock: [Text], adults: Int, children: Int = 0, under_fives: Int = 0) -> Text {
-  """
-    \{"name": "{name}", "adults": {adults}, "children": {children}, "under_fives": {under_fives},
-     "stock": [{stock.join(",")}]}
-    """
-}
-
-// A count with the example's date and foods, and milk powder.
-fn count_of(ship: Str, islets: [Text], transfers: Str = "") -> Text {
-  """
-    \{"date": "2027-01-08", "next_ship": "{ship}", "request_food": "rice", "foods": [
-       \{"name": "rice", "kcal_per_kg": 3600, "water_per_kg": 2, "fuel_per_kg": 0.1},
-       \{"name": "breadfruit", "kcal_per_kg": 1000, "water_per_kg": 0.5, "fuel_per_kg": 0.05},
-       \{"name": "tinned fish", "kcal_per_kg": 2000, "water_per_kg": 0, "fuel_per_kg": 0},
-       \{"name": "milk powder", "kcal_per_kg": 5000, "water_per_kg": 7, "fuel_per_kg": 0}],
-     "islets": [{islets.join(",")}], "transfers": [{transfers}]}
-    """
-}
-
 test "a request has the fuel that breadfruit would take if it came on the day of the count" {
   stock = [
     lot("water", 4000),
@@ -111,7 +91,7 @@ test "a request has the fuel that breadfruit would take if it came on the day of
     lot("tinned fish", 350, "2027-01-20"),
   ]
   fenua_loa = islet("Fenua Loa", stock, adults: 20, children: 10, under_fives: 5)
-  printed = report_on(count_of("2027-02-07", [fenua_loa]))
+  printed = reports.of(count_of("2027-02-07", [fenua_loa]))
   expect reports.requests(printed) == ["Fenua Loa 2027-01-18 69 L of fuel"]
   expect printed == reports.saved("fuel_for_breadfruit")
 }
@@ -124,43 +104,43 @@ test "a request grows for a single delivery day between the count and its date" 
     lot("rice", 40, "2027-07-27"),
     lot("tinned fish", 100, "2028-12-08"),
   ]
-  printed = report_on(count_of("2027-01-22", [islet("Motu Iti", stock, adults: 10)]))
+  printed = reports.of(count_of("2027-01-22", [islet("Motu Iti", stock, adults: 10)]))
   expect reports.requests(printed) == ["Motu Iti 2027-01-14 325 L of water, 7 L of fuel"]
   expect printed == reports.saved("one_delivery_day")
 }
 
 test "a request has the water for the rice that its fuel would cook if it came early" {
   stock = [lot("water", 300), lot("rice", 100, "2027-07-27"), lot("tinned fish", 200, "2028-12-08")]
-  printed = report_on(count_of("2027-01-22", [islet("Motu Iti", stock, adults: 10)]))
+  printed = reports.of(count_of("2027-01-22", [islet("Motu Iti", stock, adults: 10)]))
   expect reports.requests(printed) == ["Motu Iti 2027-01-18 299 L of water, 9 L of fuel"]
   expect printed == reports.saved("water_for_early_fuel")
 }
 
 // Fale sends these to Motu Iti, which has the given stock and some tins.
-fn sent_to_motu_iti(transfers: [Text], stock: [Text]) -> Text {
+fn sent_to_motu_iti(transfers: [FileTransfer], stock: [FileLot]) -> CountFile {
   tins = lot("tinned fish", 300, "2028-12-08")
   fale = [lot("water", 2000), lot("fuel", 50), lot("breadfruit", 100, "2027-01-12"), tins]
   islets = [islet("Fale", fale, adults: 10), islet("Motu Iti", stock + [tins], adults: 10)]
-  count_of("2027-01-18", islets, transfers.join(","))
+  count_of("2027-01-18", islets, transfers)
 }
 
-fn arriving(date: Str, goods: Str) -> Text {
-  "\{\"from\": \"Fale\", \"to\": \"Motu Iti\", \"arrives\": \"{date}\", {goods.trim_prefix("\{")}"
+fn to_motu_iti(arrives: Str, goods: FileLot) -> FileTransfer {
+  transfer("Fale", "Motu Iti", arrives, goods)
 }
 
 test "a transfer may arrive on its use-by date, or on the day of the ship" {
   transfers = [
-    arriving("2027-01-12", lot("breadfruit", 20, "2027-01-12")),
-    arriving("2027-01-18", lot("water", 600)),
+    to_motu_iti("2027-01-12", lot("breadfruit", 20, "2027-01-12")),
+    to_motu_iti("2027-01-18", lot("water", 600)),
   ]
-  printed = report_on(sent_to_motu_iti(transfers, [lot("water", 400), lot("fuel", 5)]))
+  printed = reports.of(sent_to_motu_iti(transfers, [lot("water", 400), lot("fuel", 5)]))
   expect reports.account(printed, "Motu Iti").has("water (L) 400 0 600 310 0 690")
   expect reports.account(printed, "Motu Iti").has("breadfruit (kg) 0 0 20 20 0 0")
   expect printed == reports.saved("last_day_transfers")
 }
 
 test "a transfer that arrives after the ship is refused" with scenarios {
-  with_count(sent_to_motu_iti([arriving("2027-01-19", lot("water", 600))], []), () => {
+  with_count(sent_to_motu_iti([to_motu_iti("2027-01-19", lot("water", 600))], []).json(), () => {
     expect run_command("count.json") == CommandResult {
       exit_code: 1,
       stderr: "atoll: transfers[0]: it arrives after the day of the next ship, 2027-01-18\n",
@@ -170,10 +150,10 @@ test "a transfer that arrives after the ship is refused" with scenarios {
 
 test "a transfer that expires on the way is refused" with scenarios {
   transfers = [
-    arriving("2027-01-10", lot("water", 600)),
-    arriving("2027-01-13", lot("breadfruit", 20, "2027-01-12")),
+    to_motu_iti("2027-01-10", lot("water", 600)),
+    to_motu_iti("2027-01-13", lot("breadfruit", 20, "2027-01-12")),
   ]
-  with_count(sent_to_motu_iti(transfers, [lot("water", 400), lot("fuel", 5)]), () => {
+  with_count(sent_to_motu_iti(transfers, [lot("water", 400), lot("fuel", 5)]).json(), () => {
     expect run_command("count.json") == CommandResult {
       exit_code: 1,
       stderr: "atoll: transfers[1]: it arrives after its use_by date, 2027-01-12\n",
@@ -209,7 +189,7 @@ test "a mistake in the file has the same exit code with a boat" with scenarios {
 }
 
 test "a boat helps on the morning of the first shortage, but not after it" {
-  printed = report_with_boat(example, Date { year: 2027, month: 2, day: 1 })
+  printed = reports.with_boat(example_file(), Date { year: 2027, month: 2, day: 1 })
   expect reports.suggestions(printed)
     == ["Fale Fenua Loa 690 L of water -", "Fale Fenua Loa 10 L of fuel -"]
   expect reports.still_short(printed) == ["Motu Iti is still short: the boat comes too late."]
@@ -232,7 +212,7 @@ test "a boat takes what would spoil first, but nothing that has expired" {
     islet("Fale", fale, adults: 10),
     islet("Motu Iti", motu_iti, adults: 10),
   ]
-  printed = report_with_boat(count_of("2027-01-18", islets), january(10))
+  printed = reports.with_boat(count_of("2027-01-18", islets), january(10))
   expect reports.suggestions(printed) == [
     "Fale Motu Iti 44 kg of breadfruit 2027-01-12",
     "Fale Motu Iti 2 kg of tinned fish 2028-08-30",
@@ -245,7 +225,7 @@ test "a boat brings no fuel or rice that would cost drinking water" {
   store = [lot("water", 100), lot("fuel", 50), lot("rice", 500, "2027-07-27")]
   motu_iti = [lot("water", 215.5), lot("tinned fish", 120, "2028-12-08")]
   islets = [islet("Store", store, adults: 0), islet("Motu Iti", motu_iti, adults: 10)]
-  printed = report_with_boat(count_of("2027-01-18", islets), january(9))
+  printed = reports.with_boat(count_of("2027-01-18", islets), january(9))
   expect reports.suggestions(printed) == ["Store Motu Iti 85 L of water -"]
   expect printed == reports.saved("only_water")
 }
@@ -261,7 +241,7 @@ test "an islet that can be made to last is served before one that can only gain 
     islet("Fale", fale, adults: 10),
     islet("Store", store, adults: 0),
   ]
-  printed = report_with_boat(count_of("2027-01-18", islets), january(9))
+  printed = reports.with_boat(count_of("2027-01-18", islets), january(9))
   expect reports.suggestions(printed) == [
     "Fale Fenua Loa 60 L of water -",
     "Fale Motu Iti 40 L of water -",
@@ -281,9 +261,8 @@ test "an islet that has been helped may send" {
     islet("Motu Iti", motu_iti, adults: 10),
     islet("Store", store, adults: 0),
   ]
-  promise =
-    `{"from": "Store", "to": "Fenua Loa", "arrives": "2027-01-11", "item": "water", "amount": 40}`
-  printed = report_with_boat(count_of("2027-01-18", islets, promise), january(8))
+  promise = transfer("Store", "Fenua Loa", "2027-01-11", lot("water", 40))
+  printed = reports.with_boat(count_of("2027-01-18", islets, [promise]), january(8))
   expect reports.suggestions(printed)
     == ["Store Motu Iti 46 kg of tinned fish 2028-12-08", "Motu Iti Fenua Loa 50 L of water -"]
   expect printed == reports.saved("helped_sender")
@@ -298,7 +277,7 @@ test "two short islets don't swap" {
     islet("Motu Iti", motu_iti, adults: 10),
     islet("Fenua Loa", fenua_loa, adults: 10),
   ]
-  printed = report_with_boat(count_of("2027-01-18", islets), january(9))
+  printed = reports.with_boat(count_of("2027-01-18", islets), january(9))
   expect reports.suggestions(printed) == []
   expect reports.still_short(printed) == [
     "Motu Iti is still short: too little is spare on the islets that last.",
@@ -307,66 +286,61 @@ test "two short islets don't swap" {
   expect printed == reports.saved("no_swap")
 }
 
-// Writes a printed suggestion as the coordinator would enter it in the file.
-fn entered(row: Str, arrives: Date) -> Text {
-  [from, to, amount, _, "of", item, use_by] = row.words().list() else panic("each name is one word")
-  date = if use_by == "-" { "" } else { ", \"use_by\": \"{use_by}\"" }
-  """
-    \{"from": "{from}", "to": "{to}", "arrives": "{arrives}", "item": "{item}",
-     "amount": {amount}{date}}
-    """
-}
+// Returns the file with a report's suggestions entered, as the coordinator would enter them.
+fn adopting(take file: CountFile, printed: Str, arrives: Date) -> CountFile {
+  for row in reports.suggestions(printed) {
+    words = row.words().list()
+    [from, to, amount, _, "of", .., use_by] = words else panic("each islet's name is one word")
+    goods = lot(
+      words[5..words.size - 1].join(" "),
+      amount.to_float() else panic("it's under a thousand, so it has no comma"),
+      if use_by == "-" { none } else { use_by },
+    )
+    file.transfers.push(transfer(from, to, "{arrives}", goods))
+  }
 
-fn all_entered(printed: Str, arrives: Date) -> List<Text> {
-  rows = printed.lines()
-  end = rows.find("The report below counts them as planned.") else return []
-  rows[2..end].map(row => entered(row, arrives))
+  file
 }
 
 test "with the suggested lines added to it, a file gives the report that was under them" (
   drawn: Count,
 ) {
-  count = drawn.in_time()
-  for day in 0..=count.ship {
-    (suggestions, under) = report_with_boat(count.json(), date_on(day)).cut_text("\n\n")
-    expect under == report_on(count.json(all_entered(suggestions, date_on(day))))
+  file = drawn.in_time().file()
+  for day in 0..=drawn.ship {
+    (suggestions, under) = reports.with_boat(file, date_on(day)).cut_text("\n\n")
+    expect under == reports.of(adopting(file, suggestions, date_on(day)))
   }
-}
-
-fn with_sack(source: [u8], food: Str, sack_kg: F64) -> Text {
-  name = "\"name\": \"{food}\""
-  source.utf8_lossy().replace(name, "{name}, \"sack_kg\": {sack_kg}")
 }
 
 test "a sack size changes just the requested rice in the example's report" with scenarios {
   in_sacks = example_report.utf8_lossy().replace("142 kg of rice", "150 kg of rice (6 sacks)")
-  with_count(with_sack(example, "rice", 25), () => {
+  with_count(example_file().with_sack("rice", 25).json(), () => {
     expect run_command("count.json") == CommandResult { stdout: in_sacks }
   })
 }
 
 test "a sack size on any other food has no effect" {
-  source = with_sack(with_sack(example, "breadfruit", 1000), "tinned fish", 12)
-  expect report_on(source) == example_report.utf8_lossy()
+  file = example_file().with_sack("breadfruit", 1000).with_sack("tinned fish", 12)
+  expect reports.of(file) == example_report.utf8_lossy()
 }
 
 test "a wrong sack size is a mistake in the file, whichever food has it" with scenarios {
-  on_rice = with_sack(example, "rice", 0)
-  on_breadfruit = with_sack(with_sack(example, "rice", 25), "breadfruit", 22.5)
-  with_count(each(on_rice, on_breadfruit), () => {
+  on_rice = example_file().with_sack("rice", 0)
+  on_breadfruit = example_file().with_sack("rice", 25).with_sack("breadfruit", 22.5)
+  with_count(each(on_rice, on_breadfruit).json(), () => {
     refused = run_command("count.json")
     expect refused.exit_code == 1 and refused.stdout == "" and refused.stderr.contains("sack_kg")
   })
 }
 
 // Ten adults, with all the water and fuel that they need for ten days.
-fn with_rice(name: Str, kg: F64) -> Text {
+fn with_rice(name: Str, kg: F64) -> FileIslet {
   islet(name, [lot("water", 1000), lot("fuel", 20), lot("rice", kg, "2027-09-30")], adults: 10)
 }
 
 test "each islet's request is rounded up to its own sacks" {
   islets = [with_rice("Tepuka", 39), with_rice("Vasafua", 38), with_rice("Fualopa", 63.5)]
-  printed = report_on(with_sack(count_of("2027-01-18", islets), "rice", 25))
+  printed = reports.of(count_of("2027-01-18", islets).with_sack("rice", 25))
   expect reports.requests(printed) == [
     "Vasafua 2027-01-13 50 kg of rice (2 sacks)",
     "Tepuka 2027-01-14 25 kg of rice (1 sack)",
@@ -377,45 +351,42 @@ test "each islet's request is rounded up to its own sacks" {
 
 test "no water or fuel is requested for rice that will be left over" {
   loose = count_of("2027-01-18", [islet("Tepuka", [], adults: 4)])
-  printed = report_on(with_sack(loose, "rice", 20))
+  printed = reports.of(loose.with_sack("rice", 20))
   expect printed.lines()[7]
     == "Tepuka  2027-01-08   172 L of water, 3 L of fuel, 40 kg of rice (2 sacks)"
-  expect printed == report_on(loose).replace("26 kg of rice", "40 kg of rice (2 sacks)")
+  expect printed == reports.of(loose).replace("26 kg of rice", "40 kg of rice (2 sacks)")
 }
 
 test "a thousand sacks are written with a comma" {
   stock = [lot("water", 15_000), lot("fuel", 260)]
   loose = count_of("2027-02-07", [islet("Fale", stock, adults: 60, children: 25, under_fives: 10)])
-  printed = report_on(with_sack(loose, "rice", 1))
+  printed = reports.of(loose.with_sack("rice", 1))
   expect printed.lines()[7] == "Fale   2027-01-08   1,626 kg of rice (1,626 sacks)"
-  expect printed.replace(" (1,626 sacks)", "") == report_on(loose)
+  expect printed.replace(" (1,626 sacks)", "") == reports.of(loose)
 }
 
 test "the requests under a boat are in sacks, but its suggestions aren't" {
   loose = count_of("2027-01-18", [with_rice("Tepuka", 20), with_rice("Fale", 80)])
-  printed = report_with_boat(with_sack(loose, "rice", 25), january(10))
+  printed = reports.with_boat(loose.with_sack("rice", 25), january(10))
   expect reports.suggestions(printed) == ["Fale Tepuka 12 kg of rice 2027-09-30"]
   expect reports.requests(printed) == ["Tepuka 2027-01-13 50 kg of rice (2 sacks)"]
   expect printed == reports.saved("sacks_under_a_boat")
 }
 
-fn from_store(goods: [Text]) -> Text {
-  route = `"from": "Store", "to": "Motu", "arrives": "2027-01-08"`
-  goods.map(line => "\{{route}, {line.trim_prefix("\{")}").join(",")
-}
-
-fn asking_for_fish(source: Str) -> Text {
-  source.replace(`"request_food": "rice"`, `"request_food": "tinned fish"`)
+// The store sends these to Motu on the day of the count.
+fn from_store(sent: [FileLot]) -> List<FileTransfer> {
+  sent.map(goods => transfer("Store", "Motu", "2027-01-08", goods))
 }
 
 // Motu has no fuel for its rice, and no water to spare for it.
-fn beside_uncooked_rice(others: [Text] = [], transfers: Str = "") -> Text {
+fn beside_uncooked_rice(others: [FileIslet] = [], transfers: [FileTransfer] = []) -> CountFile {
   stock = [lot("water", 900), lot("rice", 200, "2027-01-18"), lot("tinned fish", 300, "2028-12-08")]
-  asking_for_fish(count_of("2027-02-07", [islet("Motu", stock, adults: 10)] + others, transfers))
+  islets = [islet("Motu", stock, adults: 10)] + others
+  count_of("2027-02-07", islets, transfers, request_food: "tinned fish")
 }
 
 test "a request comes with a warning about extra goods" {
-  printed = report_on(beside_uncooked_rice())
+  printed = reports.of(beside_uncooked_rice())
   expect reports.requests(printed) == ["Motu 2027-02-03 45 kg of tinned fish"]
   expect printed.contains("Extra goods or mixed use-by dates can leave an islet short.")
   expect printed == reports.saved("extra_goods")
@@ -423,14 +394,15 @@ test "a request comes with a warning about extra goods" {
 
 test "entering extra goods as transfers shows the harm that they do" {
   sent = [lot("tinned fish", 45, "2028-12-08"), lot("fuel", 20)]
-  expect first_row(beside_uncooked_rice([islet("Store", sent, adults: 0)], from_store(sent)))
+  file = beside_uncooked_rice([islet("Store", sent, adults: 0)], from_store(sent))
+  expect reports.estimates(reports.of(file))[0]
     == "Motu 30 25 2027-02-02, drinking water NO, 5 days early"
 }
 
 test "an islet that's a litre short sends nothing, and the reason allows for that" {
   fale = islet("Fale", [lot("water", 8999), lot("tinned fish", 9000, "2028-12-08")], adults: 100)
   motu = islet("Motu", [lot("water", 500)], adults: 2)
-  printed = report_with_boat(count_of("2027-02-07", [fale, motu]), january(8))
+  printed = reports.with_boat(count_of("2027-02-07", [fale, motu]), january(8))
   expect reports.suggestions(printed) == []
   expect reports.still_short(printed) == [
     "Motu is still short: too little is spare on the islets that last.",
@@ -439,12 +411,12 @@ test "an islet that's a litre short sends nothing, and the reason allows for tha
   expect printed == reports.saved("a_litre_short")
 }
 
-fn rice_of_two_dates() -> List<Text> {
+fn rice_of_two_dates() -> List<FileLot> {
   [lot("rice", 20, "2027-06-30"), lot("rice", 5, "2028-06-30")]
 }
 
 // Motu takes the most water if it eats its milk, then the rice, and its fish last.
-fn with_milk_and_fish(transfers: Str = "") -> Text {
+fn with_milk_and_fish(transfers: [FileTransfer] = []) -> CountFile {
   motu = [
     lot("water", 20),
     lot("fuel", 10),
@@ -453,18 +425,18 @@ fn with_milk_and_fish(transfers: Str = "") -> Text {
   ]
   store = [lot("water", 1000)] + rice_of_two_dates()
   islets = [islet("Motu", motu, adults: 2), islet("Store", store, adults: 0)]
-  with_sack(count_of("2027-02-07", islets, transfers), "rice", 25)
+  count_of("2027-02-07", islets, transfers).with_sack("rice", 25)
 }
 
 test "a request has the water for its rice to be eaten between two lots of one date" {
-  printed = report_on(with_milk_and_fish())
+  printed = reports.of(with_milk_and_fish())
   expect reports.requests(printed) == ["Motu 2027-01-10 286 L of water, 25 kg of rice (1 sack)"]
   expect printed == reports.saved("between_lots")
 }
 
 test "that request lasts when it's filled from the store's two lots of rice" {
   sent = [lot("water", 286)] + rice_of_two_dates()
-  printed = report_on(with_milk_and_fish(from_store(sent)))
+  printed = reports.of(with_milk_and_fish(from_store(sent)))
   expect reports.estimates(printed)[0] == "Motu 3 30 2027-02-07, drinking water yes"
   expect printed == reports.saved("between_lots_filled")
 }
@@ -472,13 +444,15 @@ test "that request lasts when it's filled from the store's two lots of rice" {
 test "a request has the water for its rice to be eaten ahead of fish dated the eve of the ship" {
   stock = [lot("water", 900), lot("fuel", 30), lot("tinned fish", 300, "2027-02-06")]
   loose = count_of("2027-02-07", [islet("Motu", stock, adults: 10)])
-  printed = report_on(with_sack(loose, "rice", 25))
+  printed = reports.of(loose.with_sack("rice", 25))
   expect reports.requests(printed) == ["Motu 2027-02-03 100 L of water, 50 kg of rice (2 sacks)"]
   expect printed == reports.saved("eve_of_the_ship")
 }
 
 // Returns what the only islet of a count is told to request.
-fn only_request(source: Str) -> Text { report_on(source).lines()[7].words().list()[2..].join(" ") }
+fn only_request(file: CountFile) -> Text {
+  reports.requests(reports.of(file))[0].words().list()[2..].join(" ")
+}
 
 test "a request that's enough in every place doesn't grow" {
   // Cooking the rice ahead of the breadfruit could use 15 L, but people last on the fish instead.
@@ -500,7 +474,7 @@ test "a request in sacks keeps the water that its dates called for" {
   ]
   loose = count_of("2027-01-12", [islet("Motu", stock, adults: 1)])
   expect only_request(loose) == "5 L of water, 1 L of fuel, 1 kg of rice"
-  expect only_request(with_sack(loose, "rice", 25))
+  expect only_request(loose.with_sack("rice", 25))
     == "7 L of water, 1 L of fuel, 25 kg of rice (1 sack)"
 }
 
@@ -508,9 +482,9 @@ test "a sack never lowers a request's water, even where it makes some needless" 
   // Eaten first, loose fish puts off the milk until the islet's water has expired. A sack replaces
   // it.
   stock = [lot("water", 30, "2027-01-09"), lot("water", 11), lot("milk powder", 2, "2027-01-16")]
-  loose = asking_for_fish(count_of("2027-01-17", [islet("Motu", stock, adults: 1)]))
+  loose = count_of("2027-01-17", [islet("Motu", stock, adults: 1)], request_food: "tinned fish")
   expect only_request(loose) == "23 L of water, 6 kg of tinned fish"
-  expect only_request(with_sack(loose, "tinned fish", 25))
+  expect only_request(loose.with_sack("tinned fish", 25))
     == "23 L of water, 25 kg of tinned fish (1 sack)"
 }
 
@@ -518,7 +492,7 @@ test "fish is sent without the spare rice that would cost drinking water" {
   motu = [lot("water", 900), lot("fuel", 30), lot("tinned fish", 300, "2029-01-31")]
   store = [lot("tinned fish", 400, "2029-01-31"), lot("rice", 200, "2027-09-30")]
   islets = [islet("Motu", motu, adults: 10), islet("Store", store, adults: 0)]
-  printed = report_with_boat(count_of("2027-02-07", islets), january(8))
+  printed = reports.with_boat(count_of("2027-02-07", islets), january(8))
   expect reports.suggestions(printed) == ["Store Motu 45 kg of tinned fish 2029-01-31"]
   expect printed == reports.saved("fish_without_rice")
 }
@@ -527,7 +501,7 @@ test "so are fish and the fuel for an islet's own rice" {
   motu = [lot("water", 1000), lot("rice", 50, "2027-06-30"), lot("tinned fish", 200, "2029-01-31")]
   store = [lot("fuel", 40), lot("tinned fish", 60, "2029-01-31"), lot("rice", 200, "2027-09-30")]
   islets = [islet("Motu", motu, adults: 10), islet("Store", store, adults: 0)]
-  printed = report_with_boat(count_of("2027-02-07", islets), january(8))
+  printed = reports.with_boat(count_of("2027-02-07", islets), january(8))
   expect reports.suggestions(printed)
     == ["Store Motu 5 L of fuel -", "Store Motu 56 kg of tinned fish 2029-01-31"]
   expect printed == reports.saved("fish_and_fuel")
@@ -540,7 +514,7 @@ test "an islet that's helped in the second round goes on to help another" {
     islet("Fale", [lot("water", 3000), lot("fuel", 6), lot("rice", 192, "2027-09-30")], adults: 10),
     islet("Store", [lot("fuel", 40)], adults: 0),
   ]
-  printed = report_with_boat(count_of("2027-02-07", islets), january(8))
+  printed = reports.with_boat(count_of("2027-02-07", islets), january(8))
   expect reports.suggestions(printed) == [
     "Store Fale 14 L of fuel -",
     "Fale Tepuka 750 L of water -",
@@ -557,19 +531,14 @@ table Neighbour | adults: Int | water: F64 | fuel: F64 | rice: F64 | fish: F64 {
   fuel_store    | 0           | 0          | 2         | 0         | 0
 }
 
-// The fish has a name of one word here, as `entered` needs.
-fn boat_with_fish(islets: [Text], transfers: [Text]) -> Text {
-  source = count_of("2027-01-18", islets, transfers.join(","))
-  report_with_boat(source.replace("tinned fish", "fish"), january(8))
-}
-
 test "once the suggestions are adopted, no more are made" (neighbours: [Neighbour; 7]) {
   islets = List.filled_by(neighbours.size, at => {
     has = neighbours[at]
-    foods = [lot("rice", has.rice, "2027-09-30"), lot("fish", has.fish, "2029-01-31")]
+    foods = [lot("rice", has.rice, "2027-09-30"), lot("tinned fish", has.fish, "2029-01-31")]
     islet("islet{at}", [lot("water", has.water), lot("fuel", has.fuel)] + foods, has.adults)
   })
 
-  added = all_entered(boat_with_fish(islets, []), january(8))
-  expect boat_with_fish(islets, added).lines()[0] == "No transfers are suggested."
+  file = count_of("2027-01-18", islets)
+  adopted = adopting(file, reports.with_boat(file, january(8)), january(8))
+  expect reports.with_boat(adopted, january(8)).lines()[0] == "No transfers are suggested."
 }

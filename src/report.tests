@@ -1,5 +1,5 @@
 // Compares what's printed for a drawn file with answers that the slow model works out from it.
-import ./counts { Count, Line, Place, Stocked, date_on, decimal }
+import ./counts { Count, Line, Place, Stocked, date_on }
 import ./fixtures
 import ./larder { Lack }
 import ./model
@@ -97,6 +97,10 @@ fn expected_request(count: Count, place: Place, day: Int) -> Text {
     some(1) => "{parts.join(", ")} (1 sack)"
     some(sacks) => "{parts.join(", ")} ({sacks} sacks)"
   }
+}
+
+fn decimal(thousandths: Int) -> Text {
+  "{thousandths / 1000}.{(thousandths % 1000).zero_pad(3)}".without_trailing_zeros()
 }
 
 fn expected_account(count: Count, place: Place, item: Stocked, unused: [Goods]) -> Text? {

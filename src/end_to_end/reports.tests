@@ -1,5 +1,11 @@
-// Picks lines out of a printed report, so that a test can show just those that it's about. They're
-// returned with single spaces.
+// Makes reports as main does, with the real Python module, and picks out their lines so that a test
+// can show just those that it's about.
+import time { Date }
+import /src/count_file { CountFile }
+import /src/main
+
+pub fn of(file: CountFile) -> Text { main.report_on(file.json()) }
+pub fn with_boat(file: CountFile, date: Date) -> Text { main.report_with_boat(file.json(), date) }
 
 const saved_files = embed "saved/"
 
@@ -9,6 +15,7 @@ pub fn saved(name: Str) -> Text {
   file.1.utf8_lossy()
 }
 
+// Returns the lines under a heading, with single spaces.
 fn section(report: Str, heading: Str) -> List<Text> {
   found =
     report.split_text("\n\n").first_where(part => part.lines()[0].contains(heading)) else return []
