@@ -1,4 +1,4 @@
-// Tries the rules for a boat on whole atolls. The ticket's own cases are in main.tests.
+// Tries the rules for a boat on whole atolls. The printed suggestions are tried in end_to_end/.
 import ./counts { Count, Few, Line, Place, Stocked, Village }
 import ./model
 import ./survey { Islet }

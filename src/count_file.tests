@@ -1,6 +1,7 @@
 // Writes the file that the program reads. Its types aren't survey.stet's, so that a slip in the
 // format shows up, and so that a test can write a wrong value.
 import json { Json }
+import time { Date }
 
 pub data CountFile is Json {
   date: Text,
@@ -78,4 +79,29 @@ pub fn CountFile.with_sack(take self, name: Str, sack_kg: F64) -> CountFile {
   edit food = @foods.first_where(food => food.name == name) else panic("the count has that food")
   food.sack_kg = sack_kg
   self
+}
+
+pub const example_json: [u8] = embed "../examples/atoll.json"
+
+pub fn example() -> CountFile { json.decode<CountFile>(example_json) }
+
+// A day in the month of the example's count.
+pub fn january(day: Int) -> Date { Date { year: 2027, month: 1, day } }
+
+// A count of one islet, on which an adult's day takes a kilogram of biscuits and 3 L of water.
+// It's written out, so that it can do without the optional `transfers`.
+pub fn one_islet(
+  adults: Int,
+  days: Int,
+  date: Str = "2027-01-08",
+  ship: Str = "2027-01-18",
+) -> Text {
+  """
+    \{"date": "{date}", "next_ship": "{ship}",
+     "foods": [\{"name": "biscuits", "kcal_per_kg": 2300, "water_per_kg": 0, "fuel_per_kg": 0}],
+     "request_food": "biscuits",
+     "islets": [\{"name": "Fale", "adults": {adults}, "children": 0, "under_fives": 0, "stock": [
+       \{"item": "water", "amount": {3 * days}},
+       \{"item": "biscuits", "amount": {days}, "use_by": "9999-12-31"}]}]}
+    """
 }

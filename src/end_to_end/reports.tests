@@ -7,6 +7,8 @@ import /src/main
 pub fn of(file: CountFile) -> Text { main.report_on(file.json()) }
 pub fn with_boat(file: CountFile, date: Date) -> Text { main.report_with_boat(file.json(), date) }
 
+pub const example: [u8] = embed "../../examples/atoll.txt"
+pub const example_with_boat: [u8] = embed "../../examples/boat.txt"
 const saved_files = embed "saved/"
 
 // Returns a whole report from saved/, with which a test checks the rest of what it printed.
@@ -28,6 +30,12 @@ pub fn requests(report: Str) -> List<Text> {
   lines = section(report, "Quantity to request")
   end = lines.find_where(line => line.starts_with("Each request must arrive")) else return []
   lines[..end]
+}
+
+// Returns what the only short islet of a count is told to request. Its name has to be one word.
+pub fn only_request(file: CountFile) -> Text {
+  [row] = requests(of(file)) else panic("just one islet is short")
+  row.words().list()[2..].join(" ")
 }
 
 pub fn account(report: Str, islet: Str) -> List<Text> { section(report, "{islet} needs")[1..] }
