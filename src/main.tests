@@ -1,7 +1,7 @@
 // Tries the command line and the exit codes, by running the real main, and the real Python module,
 // on a simulated machine. The tests of what the reports say are in end_to_end/, by subject.
 import server/scenarios { CommandResult, run_command, start_command }
-import ./count_file { example_json, one_islet }
+import ./count_file { count_of, example_json, islet, lot, one_islet }
 import ./end_to_end/reports
 
 // Runs the scene on a machine that has this count in count.json.
@@ -76,5 +76,15 @@ test "a boat's date has to be a day from the count's to the ship's" with scenari
 test "a mistake in the file has the same exit code with a boat" with scenarios {
   with_count(one_islet(1, 1, ship: "2027-01-01"), () => {
     expect run_command("--boat 2027-01-08 count.json") == run_command("count.json")
+  })
+}
+
+test "a mistake in the file is reported ahead of a boat's late date" with scenarios {
+  motu = islet("Motu", [lot("water", 300), lot("rice", 100)], adults: 10)
+  with_count(count_of("2027-01-18", [motu]).json(), () => {
+    expect run_command("--boat 2027-01-19 count.json") == CommandResult {
+      exit_code: 1,
+      stderr: "atoll: islets[0].stock[1]: rice needs a use_by date\n",
+    }
   })
 }

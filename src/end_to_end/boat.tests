@@ -115,6 +115,16 @@ test "an islet that's a litre short sends nothing, and the reason allows for tha
   expect printed == reports.saved("a_litre_short")
 }
 
+test "a sender holds back unused fish, if it would otherwise mix milk with its drinking water" {
+  fish = lot("tinned fish", 15, "2027-09-30")
+  fale = [lot("water", 30), fish, lot("milk powder", 0.9, "2027-09-30"), fish]
+  islets = [islet("Fale", fale, adults: 1), islet("Motu", [lot("water", 30)], adults: 1)]
+  file = count_of("2027-01-18", islets, request_food: "tinned fish")
+  printed = reports.with_boat(file, january(8))
+  expect reports.suggestions(printed) == ["Fale Motu 4 kg of tinned fish 2027-09-30"]
+  expect printed == reports.saved("held_back")
+}
+
 test "an islet that has been helped may send" {
   fenua_loa = [lot("water", 210), lot("tinned fish", 115, "2028-12-08")]
   motu_iti = [lot("water", 400), lot("tinned fish", 69, "2028-12-08")]

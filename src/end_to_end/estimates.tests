@@ -1,5 +1,5 @@
 // Tries the two estimates, from the file to the printed report.
-import /src/count_file { one_islet }
+import /src/count_file { count_of, islet, lot, one_islet }
 import /src/main { report_on }
 import ./reports
 
@@ -24,4 +24,18 @@ test "the estimate stops where the calendar does" {
     == "Fale 1 1 9999-12-31, drinking water yes"
   expect first_row(one_islet(1, 2, "9999-12-30", "9999-12-31"))
     == "Fale 2 - after the year 9999 yes"
+}
+
+test "cooking water is named when there's enough to drink, but not to cook as well" {
+  stock = [lot("water", 250), lot("fuel", 20), lot("rice", 100, "2027-09-30")]
+  printed = reports.of(count_of("2027-01-18", [islet("Motu", stock, adults: 10)]))
+  expect reports.estimates(printed) == ["Motu 8 5 2027-01-13, cooking water NO, 5 days early"]
+  expect printed == reports.saved("cooking_water")
+}
+
+test "an islet with no days of supply lasts if the ship comes on the day of the count" {
+  stock = [lot("water", 300), lot("tinned fish", 115, "2027-01-07")]
+  printed = reports.of(count_of("2027-01-08", [islet("Motu", stock, adults: 10)]))
+  expect reports.estimates(printed) == ["Motu 10 0 2027-01-08, food yes"]
+  expect printed == reports.saved("ship_today")
 }

@@ -115,6 +115,22 @@ test "a request that allows for milk and fish of one date lasts when it's filled
   expect printed == reports.saved("between_lots_filled")
 }
 
+// Returns the report when Motu is sent 6 L of fuel, and these lots of rice, which share a date.
+fn filled_with_rice(motu: FileIslet, kilograms: [F64]) -> Text {
+  sent = [lot("fuel", 6)] + kilograms.map(kg => lot("rice", kg, "2027-09-30"))
+  reports.of(count_of("2027-01-18", [motu, islet("Store", sent, adults: 0)], from_store(sent)))
+}
+
+test "a request lasts with its food as one lot, but rounding can cost a day if it's two" {
+  motu = islet("Motu", [lot("water", 5000), lot("fuel", 0.39)], adults: 10)
+  expect only_request(count_of("2027-01-18", [motu])) == "6 L of fuel, 64 kg of rice"
+  expect reports.requests(filled_with_rice(motu, [64])) == []
+
+  printed = filled_with_rice(motu, [30, 34])
+  expect reports.estimates(printed)[0] == "Motu 0 9 2027-01-17, cooking fuel NO, 1 day early"
+  expect printed == reports.saved("split_lots")
+}
+
 test "a request that's too large to count is refused" {
   expect report_on(count_file.one_islet(1_000_000, 1, ship: "2028-01-08")) fails survey.Invalid {
     message: "Fale would have to request over a billion kg or litres",

@@ -67,4 +67,5 @@ test "a sack never lowers a request's water, even where it makes some needless" 
   expect only_request(loose) == "23 L of water, 6 kg of tinned fish"
   expect only_request(loose.with_sack("tinned fish", 25))
     == "23 L of water, 25 kg of tinned fish (1 sack)"
+  expect reports.of(loose.with_sack("tinned fish", 25)) == reports.saved("raised_to_loose")
 }

@@ -48,3 +48,22 @@ test "a transfer that expires on the way is refused" with scenarios {
     }
   })
 }
+
+test "a relay is refused, since an islet can only send what was counted on it" with scenarios {
+  water = lot("water", 300)
+  islets = [
+    islet("Store", [water], adults: 0),
+    islet("Fale", [], adults: 0),
+    islet("Motu", [], adults: 10),
+  ]
+  relay = [
+    transfer("Store", "Fale", "2027-01-08", water),
+    transfer("Fale", "Motu", "2027-01-09", water),
+  ]
+  with_count(count_of("2027-01-18", islets, relay).json(), () => {
+    expect run_command("count.json") == CommandResult {
+      exit_code: 1,
+      stderr: "atoll: transfers[1]: Fale has too little of that item with that use_by date\n",
+    }
+  })
+}
