@@ -1,10 +1,10 @@
 // Tries the rules for a boat on whole atolls. The printed suggestions are tried in end_to_end/.
 import ./counts { Count, Few, Line, Place, Stocked, Village }
-import ./model
+import ./day_model
 import ./survey { Islet }
 
 fn model_days(islet: Islet, stock: [Goods], ship: Int) -> Int {
-  model.follow(ship, Legacy.daily_needs(islet.people), stock).0?.day else ship
+  day_model.follow(ship, Legacy.daily_needs(islet.people), stock).0?.day else ship
 }
 
 fn expect_only_help(atoll: Atoll, day: Int) {

@@ -2,9 +2,9 @@
 // tries every amount. It shares only the estimate and the planning of transfers with the program.
 import ./boat
 import ./counts { Count, Few }
+import ./day_model
 import ./larder
 import ./legacy { Legacy }
-import ./model
 import ./supplies { Goods, Item, Needs }
 import ./survey { Atoll }
 import ./transfers { Transfer }
@@ -27,7 +27,7 @@ fn Model.days(self, at: Int, more: [Transfer]) -> Int {
 fn Model.spare(self, at: Int, to: Str) -> List<Transfer> {
   if @days(at, []) < @atoll.days_to_ship { return [] }
   islet = @atoll.islets[at]
-  (_, unused) = model.follow(@atoll.days_to_ship, @needs[at], @stock(at, []))
+  (_, unused) = day_model.follow(@atoll.days_to_ship, @needs[at], @stock(at, []))
   own = unused[..islet.counted.size]
   var lines = List<Transfer>()
   for lot in own {

@@ -1,5 +1,5 @@
+import ./day_model
 import ./fixtures { biscuits, goods, one_person, rice }
-import ./model
 import ./supplies { Food, Goods }
 
 const milk = Food { ..biscuits, name: "milk", cooking_water: 4000 }
@@ -111,7 +111,7 @@ fn Store.everything(self) -> List<Goods> {
   stock
 }
 
-fn days_on(stock: [Goods]) -> Day { model.follow(10, one_person, stock).0?.day else 10 }
+fn days_on(stock: [Goods]) -> Day { day_model.follow(10, one_person, stock).0?.day else 10 }
 
 test "spare food that needs cooking never costs the days that the other goods would give" (
   own: Store,

@@ -1,8 +1,9 @@
 // Compares what's printed for a drawn file with answers that the slow model works out from it.
 import ./counts { Count, Line, Place, Stocked, date_on }
+import ./day_model
 import ./fixtures
 import ./larder { Lack }
-import ./model
+import ./request_model
 import ./supplies { Food, Needs }
 
 fn item_of(stocked: Stocked) -> Item {
@@ -60,7 +61,7 @@ fn expected_of(count: Count, place: Place) -> Expected {
 
   var stock = supplies_of(count, place), days = 0
   loop {
-    if model.live(edit stock, needs, days) is some(lack) {
+    if day_model.live(edit stock, needs, days) is some(lack) {
       return expected_of_shortage(count, place, days, lack)
     }
 
@@ -84,7 +85,7 @@ fn expected_request(count: Count, place: Place, day: Int) -> Text {
   :food(food) = item_of(count.request_food()) else panic("it's rice or fish")
   (needs, stock) = (needs_of(count, place), supplies_of(count, place))
   sack_kg = count.sack_kg(count.request_food())
-  asked = model.request_from(day, count.ship, needs, stock, food, sack_kg)
+  asked = request_model.request_from(day, count.ship, needs, stock, food, sack_kg)
 
   var parts = List<Text>()
   amounts = [asked.water, asked.fuel, asked.grams]
@@ -150,7 +151,7 @@ test "each islet's account is right" (drawn: Count) {
   for place in Place.all {
     section = sections.first_where(lines => lines[0].starts_with("{place.name} needs"))
       else panic("every islet has an account")
-    (_, unused) = model.follow(count.ship, needs_of(count, place), supplies_of(count, place))
+    (_, unused) = day_model.follow(count.ship, needs_of(count, place), supplies_of(count, place))
     rows = Stocked.all.filter_map(item => expected_account(count, place, item, unused))
     expect section[2..section.size - 1].sorted() == rows.sorted()
   }
