@@ -34,8 +34,8 @@ pub fn DrawnGoods.goods(self) -> Goods {
 }
 
 // Some of each is always there, or most cases would be short on the first day.
-pub fn stock_of(lines: [DrawnGoods], water: u8, fuel: u8, rice: u8) -> List<Goods> {
-  basics = [(DrawnItem.water, water), (DrawnItem.fuel, fuel), (DrawnItem.food(:boiled), rice)].map(
+pub fn stock_of(lines: [DrawnGoods], water: u8, fuel: u8, food: u8) -> List<Goods> {
+  basics = [(DrawnItem.water, water), (DrawnItem.fuel, fuel), (DrawnItem.food(:boiled), food)].map(
     ((what, amount)) => DrawnGoods { what, amount, use_by: none, arrives: none }
   )
   (basics + lines).map(line => line.goods())

@@ -1,3 +1,5 @@
+import ./day_model { by_expiry, follow }
+import ./drawn_stock { DrawnGoods, Small, stock_of }
 import ./fixtures { biscuits, goods, one_person, rice }
 
 const plenty = 1_000_000
@@ -84,4 +86,20 @@ test "after a shortage, people go on using what there is" {
 
 test "an islet where nobody lives is never short" {
   expect shortage_before(100, Needs { kcal: 0, drinking_ml: 0 }, []) is none
+}
+
+test "the estimate, its cause and the use of each lot match the model" (
+  lines: List<DrawnGoods>,
+  water: u8,
+  fuel: u8,
+  food: u8,
+  kcal: Small,
+  drinking_ml: Small,
+) {
+  stock = stock_of(lines, water, fuel, food)
+  needs = Needs { kcal: kcal * 3, drinking_ml }
+  (shortage, unused) = follow(14, needs, stock)
+  expect shortage_before(14, needs, stock) == shortage
+  expect on_morning_of(14, needs, stock).stock.map(lot => lot.spoiled + lot.left)
+    == by_expiry(unused).map(i => Int(unused[i].amount))
 }
