@@ -1,19 +1,16 @@
 // Tries the rules for a boat on whole atolls. The printed suggestions are tried in end_to_end/.
-import ./counts { Count, Few, Line, Place, Stocked, Village }
+import ./counts { Count, Few, Line, IsletName, Stocked, Village }
 import ./day_model
 import ./survey { Islet }
-
-fn model_days(islet: Islet, stock: [Goods], ship: Int) -> Int {
-  day_model.follow(ship, Legacy.daily_needs(islet.people), stock).0?.day else ship
-}
 
 fn expect_only_help(atoll: Atoll, day: Int) {
   ship = atoll.days_to_ship
   lines = suggest(atoll, day).lines
   for islet in atoll.islets {
-    before = model_days(islet, islet.supplies, ship)
+    needs = Legacy.daily_needs(islet.people)
+    before = day_model.days_until(ship, needs, islet.supplies)
     stock = transfers.supplies_of(islet.name, islet.counted, atoll.plan + lines)
-    gain = model_days(islet, stock, ship) - before
+    gain = day_model.days_until(ship, needs, stock) - before
     expect if lines.any(line => line.to == islet.name) { gain > 0 } else { gain == 0 }
   }
 }
@@ -28,9 +25,9 @@ fn neighbours(north: [(Stocked, u8)], south: [(Stocked, u8)]) -> Atoll {
   nobody = Village { adults: 0, children: 0, under_fives: 0, water: 0, fuel: 0, rice: 0, fish: 0 }
   adult = Village { ..nobody, adults: 1 }
   var lines = List<Line>()
-  for (place, stock) in [(Place.north, north), (Place.south, south)] {
+  for (islet, stock) in [(IsletName.north, north), (IsletName.south, south)] {
     for (item, units) in stock {
-      lines.push(Line { place, item, units, date: 9, is_dated: false, promise: none })
+      lines.push(Line { islet, item, units, date: 9, is_dated: false, promise: none })
     }
   }
 

@@ -1,4 +1,4 @@
-import ./day_model
+import ./day_model { days_until }
 import ./fixtures { biscuits, goods, one_person, rice }
 import ./supplies { Food, Goods }
 
@@ -111,8 +111,6 @@ fn Store.everything(self) -> List<Goods> {
   stock
 }
 
-fn days_on(stock: [Goods]) -> Day { day_model.follow(10, one_person, stock).0?.day else 10 }
-
 test "spare food that needs cooking never costs the days that the other goods would give" (
   own: Store,
   spare: Store,
@@ -120,6 +118,7 @@ test "spare food that needs cooking never costs the days that the other goods wo
   stock = [goods(:water, each(15_000, 30_000))] + own.everything()
   load = sent(stock, spare.everything(), least_days: 1)
   for others in [spare, Store { ..spare, fuel: 0 }] {
-    expect days_on(stock + load) >= days_on(stock + others.without_cooking())
+    expect days_until(10, one_person, stock + load)
+      >= days_until(10, one_person, stock + others.without_cooking())
   }
 }

@@ -2,7 +2,7 @@
 import time { Date }
 import ./count_file { CountFile, FileFood, FileIslet, FileLot, FileTransfer }
 
-pub type Place = north | south | east
+pub type IsletName = north | south | east
 pub type Few = Int where 0 <= it <= 9
 pub type Heads = Int where 0 <= it <= 2
 pub type Sack = Int where 1 <= it <= 25
@@ -19,7 +19,7 @@ pub fn Stocked.is_food(self) -> Bool { @kcal_per_kg > 0 }
 
 // A line of the count. Some of it may be promised to another islet.
 pub data Line {
-  place: Place,
+  islet: IsletName,
   item: Stocked,
   units: u8,
   date: Few,
@@ -27,7 +27,7 @@ pub data Line {
   promise: Promise?,
 }
 
-pub data Promise { to: Place, units: u8, arrives: Few }
+pub data Promise { to: IsletName, units: u8, arrives: Few }
 
 // A unit isn't a round number of grams or millilitres, so that all three decimal places are used.
 const unit = 257
@@ -39,11 +39,11 @@ pub fn Line.use_by(self) -> Int? {
   if @item.is_food() or @is_dated { @date - 2 } else { none }
 }
 
-pub data Shipment { line: Line, to: Place, amount: Size, arrives: Int }
+pub data Shipment { line: Line, to: IsletName, amount: Size, arrives: Int }
 
 pub fn Line.shipment(self) -> Shipment? {
   promise = try @promise
-  if promise.to == @place { return none }
+  if promise.to == @islet { return none }
   amount = Int(min(promise.units, @units)) * unit
   Shipment { line: self, to: promise.to, amount, arrives: promise.arrives }
 }
@@ -75,8 +75,8 @@ pub fn Count.sack_kg(self, food: Stocked) -> Sack? {
   if food is :rice { @rice_sack_kg } else { none }
 }
 
-pub fn Count.stock_on(self, place: Place) -> List<Line> {
-  village = @villages[Int(place)]
+pub fn Count.stock_on(self, islet: IsletName) -> List<Line> {
+  village = @villages[Int(islet)]
   basics: List<(Stocked, u8, Few)> = [
     (:water, village.water, 0),
     (:fuel, u8(village.fuel), 0),
@@ -84,13 +84,13 @@ pub fn Count.stock_on(self, place: Place) -> List<Line> {
     (:fish, village.fish, 5),
   ]
   basics.map(((item, units, date)) => Line {
-    place,
+    islet,
     item,
     units,
     date,
     is_dated: false,
     promise: none,
-  }) + @lines.filter(line => line.place == place)
+  }) + @lines.filter(line => line.islet == islet)
 }
 
 pub fn Count.shipments(self) -> List<Shipment> { @lines.filter_map(line => line.shipment()) }
@@ -131,14 +131,14 @@ fn Line.file_lot(self, amount: Int) -> FileLot {
   count_file.lot(@item.name, whole_units(amount), @use_by().map(day => "{date_on(day)}"))
 }
 
-fn Count.file_islet(self, place: Place) -> FileIslet {
-  village = @villages[Int(place)]
-  stock = @stock_on(place).map(line => line.file_lot(line.amount()))
-  count_file.islet(place.name, stock, village.adults, village.children, village.under_fives)
+fn Count.file_islet(self, islet: IsletName) -> FileIslet {
+  village = @villages[Int(islet)]
+  stock = @stock_on(islet).map(line => line.file_lot(line.amount()))
+  count_file.islet(islet.name, stock, village.adults, village.children, village.under_fives)
 }
 
 fn Shipment.file_transfer(self) -> FileTransfer {
-  count_file.transfer(@line.place.name, @to.name, "{date_on(@arrives)}", @line.file_lot(@amount))
+  count_file.transfer(@line.islet.name, @to.name, "{date_on(@arrives)}", @line.file_lot(@amount))
 }
 
 pub fn Count.file(self) -> CountFile {
@@ -147,7 +147,7 @@ pub fn Count.file(self) -> CountFile {
     next_ship: "{date_on(@ship)}",
     request_food: @request_food().name,
     foods: Stocked.all.filter(item => item.is_food()).map(food => @file_food(food)),
-    islets: Place.all.map(place => @file_islet(place)),
+    islets: IsletName.all.map(islet => @file_islet(islet)),
     transfers: @shipments().map(shipment => shipment.file_transfer()),
   }
 }

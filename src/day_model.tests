@@ -104,3 +104,8 @@ pub fn follow(end: Int, needs: Needs, take stock: List<Goods>) -> (Shortage?, Li
 
   (first, stock)
 }
+
+// Returns the days of supply, counting no further than `end`.
+pub fn days_until(end: Int, needs: Needs, stock: [Goods]) -> Int {
+  follow(end, needs, stock).0?.day else end
+}

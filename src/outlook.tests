@@ -1,5 +1,5 @@
 // Tries the spec's rules on whole atolls, from the file's text to the figures in the report.
-import ./counts { Count, Place, Stocked }
+import ./counts { Count, IsletName, Stocked }
 
 fn outlooks(count: Count) -> List<Outlook> { of_atoll(survey.read(count.json())) }
 
@@ -17,7 +17,7 @@ test "every account balances, and so does the atoll's" (drawn: Count) {
     expect row.opening - row.sent + row.received == row.used + row.spoiled + row.left
   }
 
-  lines = Place.all.flat_map(place => count.stock_on(place))
+  lines = IsletName.all.flat_map(islet => count.stock_on(islet))
   for item in Stocked.all {
     counted = lines.filter(line => line.item == item).sum(line => line.amount())
     accounted = rows
@@ -37,8 +37,10 @@ test "expired food changes neither the estimate nor the request" (drawn: Count) 
   expect north(count) == north(Count { ..count, lines })
 }
 
-test "nor do supplies elsewhere that aren't sent here" (drawn: Count) {
+test "supplies that aren't sent to an islet change neither its estimate nor its request" (
+  drawn: Count,
+) {
   count = drawn.in_time()
-  lines = count.lines.filter(line => line.place is :north or line.promise?.to == :north)
+  lines = count.lines.filter(line => line.islet is :north or line.promise?.to == :north)
   expect north(count) == north(Count { ..count, lines })
 }

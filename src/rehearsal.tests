@@ -1,4 +1,4 @@
-import ./day_model { follow }
+import ./day_model { days_until }
 import ./drawn_stock { DrawnGoods, Small, stock_of }
 
 test "a rehearsal lasts just as long as the model, whatever is delivered on the way" (
@@ -12,12 +12,12 @@ test "a rehearsal lasts just as long as the model, whatever is delivered on the 
 ) {
   stock = stock_of(lines, water, fuel, food)
   needs = Needs { kcal: kcal * each(3, 20), drinking_ml }
-  days_unaided = follow(14, needs, stock).0?.day else 14
+  days_unaided = days_until(14, needs, stock)
   var morning = Rehearsal(needs, stock)
   for day in 0..=days_unaided {
     expect morning.live_until(day)
     delivery = sent.map(line => Goods { ..line.goods(), arrives: day })
-    days = follow(14, needs, stock + delivery).0?.day else 14
+    days = days_until(14, needs, stock + delivery)
     for ship in day..=14 { expect morning.lasts_with(delivery, ship) == (ship <= days) }
     expect morning.days_with(delivery, 14) == days
   }

@@ -67,7 +67,7 @@ test "requested rice that expires before the islet's biscuits has the water to b
   expect (water, fuel, grams) == (25_000, 1000, 5000)
 }
 
-test "so has the rice that rounds a request up to a kilogram" {
+test "the rice that rounds a request up to a kilogram has the water to be cooked first" {
   expect asked_for([goods(:food(biscuits), 5500, use_by: 700)]) == (0, 40_000, 1000, 5000)
 }
 
