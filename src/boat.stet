@@ -1,10 +1,11 @@
 // Suggests what a boat should carry between the islets.
 import ./cargo
+import ./halving
 import ./larder
 import ./legacy { Legacy }
 import ./rehearsal { Rehearsal }
 import ./spare
-import ./supplies { Day, Goods, Needs, whole_unit }
+import ./supplies { Day, Goods, Needs }
 import ./survey { Atoll }
 import ./transfers { Transfer, all_arrive_on }
 
@@ -45,28 +46,39 @@ fn Boat.can_send(self, atoll: Atoll, sender: Int, lines: [Transfer]) -> Bool {
   rehearsal.live_until(atoll.days_to_ship)
 }
 
-// Lowers what a sender offers, if it wouldn't last with its part of the load. Sending unused food
-// can do that, since it's taken from the first lots of its batch, and so changes the order of the
-// meals.
-fn Boat.hold_back(self, atoll: Atoll, sender: Int, load: [Transfer], edit offered: [Transfer]) {
-  claim if all_arrive_on(@day, old offered) { all_arrive_on(@day, offered) }
+// Returns the lines of the load that their sender has to hold some of back, to last until the ship.
+// Each has the amount that can be sent. Even unused food can cost a sender days, since what's sent
+// is taken from the first lots of its batch, and so changes the order of the meals.
+fn Boat.limits_on(self, atoll: Atoll, sender: Int, load: [Transfer]) -> List<Transfer> {
+  own = load.filter(line => line.from == atoll.islets[sender].name)
+  if own.is_empty() or @can_send(atoll, sender, own) { return [] }
 
-  var own = load.filter(line => line.from == atoll.islets[sender].name)
-  if own.is_empty() or @can_send(atoll, sender, own) { return }
-
-  for at, line in copy own {
-    if @can_send(atoll, sender, own[..at + 1]) { continue }
-    too_much = cargo.lowered(line.goods.amount, amount => {
-      own[at].goods.amount = amount
-      not @can_send(atoll, sender, own[..at + 1])
+  // The sender lasts with the lines so far, so it can always send none of the next.
+  var sent = List<Transfer>(), limits = List<Transfer>()
+  for at, line in own {
+    sent.push(line)
+    if @can_send(atoll, sender, sent) { continue }
+    most = halving.just_fitting(line.goods.amount, amount => {
+      sent[at].goods.amount = amount
+      @can_send(atoll, sender, sent)
     })
 
-    edit limit = offered.first_where(
-      other => other.from == line.from and other.goods.batch == line.goods.batch
-    ) else panic("only what was offered is loaded")
-    limit.goods.amount = too_much - whole_unit
-    own[at] = limit
+    sent[at].goods.amount = most
+    limits.push(sent[at])
   }
+
+  limits
+}
+
+fn lower_offer(edit offered: [Transfer], limit: Transfer) {
+  claim every day: Day {
+    if all_arrive_on(day, old offered) { all_arrive_on(day, offered) }
+  }
+
+  edit limited = offered.first_where(
+    line => line.from == limit.from and line.goods.batch == limit.goods.batch
+  ) else panic("only what was offered is loaded")
+  limited.goods.amount = limit.goods.amount
 }
 
 // Returns lines that give the islet at least these days and leave each sender lasting, or none.
@@ -80,9 +92,12 @@ fn Boat.load_for(self, atoll: Atoll, receiver: Int, least_days: Day) -> List<Tra
   var offered = @spare_for(atoll, islet.name)
   loop {
     load = cargo.choose(offered, morning, least_days, atoll.days_to_ship)
-    before = copy offered
-    for sender in 0..atoll.islets.size { @hold_back(atoll, sender, load, edit offered) }
-    if offered == before { return load }
+    var limits = List<Transfer>()
+    for sender in 0..atoll.islets.size { limits += @limits_on(atoll, sender, load) }
+    if limits.is_empty() { return load }
+
+    // The load is chosen again, since other goods may make up for what's held back.
+    for limit in limits { lower_offer(edit offered, limit) }
   }
 }
 

@@ -1,4 +1,5 @@
 // Chooses what to send one short islet, out of all that's spare.
+import ./halving
 import ./rehearsal { Rehearsal }
 import ./supplies { Amount, Day, Item, whole_unit }
 import ./transfers { Transfer, all_arrive_on }
@@ -29,22 +30,6 @@ table rank(item: Item) -> Int {
   :food(_) => 2
 }
 
-// Given a whole amount for which something holds, returns 0 if it holds for that too. Otherwise it
-// returns a whole amount, no larger, for which it holds where one less wouldn't. There may be
-// several.
-pub fn lowered(amount: Amount, holds: fn(Amount) -> Bool) -> Amount {
-  if holds(0) { return 0 }
-  if not holds(amount - whole_unit) { return amount }  // This usually saves the search.
-
-  var too_few = 0, enough = amount / whole_unit - 1
-  while enough - too_few > 1 {
-    middle = (too_few + enough) / 2
-    if holds(middle * whole_unit) { enough = middle } else { too_few = middle }
-  }
-
-  enough * whole_unit
-}
-
 // Cuts each line, from the last to the first, as far as the islet keeps its days. It goes round
 // again because less water can turn people to a food that takes less fuel.
 fn cut_down(take lines: List<Transfer>, morning: Rehearsal, days: Day) -> List<Transfer> {
@@ -56,7 +41,7 @@ fn cut_down(take lines: List<Transfer>, morning: Rehearsal, days: Day) -> List<T
     before = copy lines
     for at in reverse 0..lines.size {
       var delivery = lines.map(line => line.goods)
-      needed = lowered(lines[at].goods.amount, amount => {
+      needed = halving.just_enough(lines[at].goods.amount, amount => {
         delivery[at].amount = amount
         morning.lasts_with(delivery, days)
       })

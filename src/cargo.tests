@@ -10,15 +10,6 @@ fn sent(stock: [Goods], spare: [Goods], least_days: Day = 10) -> List<Goods> {
   choose(lines, Rehearsal(one_person, stock), least_days, 10).map(line => line.goods)
 }
 
-test "an amount is lowered to where one less wouldn't do, whichever amounts do" (
-  others: List<Bool>,
-) {
-  holds = others + [true]
-  amount = lowered(others.size * 1000, tried => holds[tried / 1000])
-  expect amount % 1000 == 0 and holds[amount / 1000]
-  expect if holds[0] { amount == 0 } else { not holds[amount / 1000 - 1] }
-}
-
 test "fuel isn't sent if it would cost drinking water" {
   stock = [goods(:food(rice), 10_000, 20), goods(:food(biscuits), 10_000, 99)]
   expect sent(stock, [goods(:fuel, 9000), goods(:water, 31_000)]) == [goods(:water, 30_000)]
