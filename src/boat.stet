@@ -18,29 +18,31 @@ pub data Suggestions {
 
 pub data StillShort { name: Text, first_shortage: Day }
 
-// An islet goes by its position in the file, both here and in the atoll.
+// Where an islet is in the file, and so in an atoll's islets and a boat's needs.
+type Position = Int
+
 type Boat { day: Day, needs: List<Needs> }
 
 // Returns an islet's days, counting no further than the ship.
-fn Boat.days_of(self, atoll: Atoll, islet: Int) -> Day {
+fn Boat.days_of(self, atoll: Atoll, at: Position) -> Day {
   ship = atoll.days_to_ship
-  larder.shortage_before(ship, @needs[islet], atoll.islets[islet].supplies)?.day else ship
+  larder.shortage_before(ship, @needs[at], atoll.islets[at].supplies)?.day else ship
 }
 
-fn Boat.spare_for(self, atoll: Atoll, receiver: Str) -> List<Transfer> {
+fn Boat.spare_for(self, atoll: Atoll, to: Str) -> List<Transfer> {
   claim all_arrive_on(@day, result)
 
   var lines = List<Transfer>()
   for sender, islet in atoll.islets {
     for goods in spare.of_islet(islet, @needs[sender], @day, atoll.days_to_ship) {
-      lines.push(Transfer { from: islet.name, to: receiver, goods })
+      lines.push(Transfer { from: islet.name, to, goods })
     }
   }
 
   lines
 }
 
-fn Boat.can_send(self, atoll: Atoll, sender: Int, lines: [Transfer]) -> Bool {
+fn Boat.can_send(self, atoll: Atoll, sender: Position, lines: [Transfer]) -> Bool {
   kept = atoll.islets[sender].supplies_under(atoll.plan + lines)
   var rehearsal = Rehearsal(@needs[sender], kept)
   rehearsal.live_until(atoll.days_to_ship)
@@ -49,22 +51,22 @@ fn Boat.can_send(self, atoll: Atoll, sender: Int, lines: [Transfer]) -> Bool {
 // Returns the lines of the load that their sender has to hold some of back, to last until the ship.
 // Each has the amount that can be sent. Even unused food can cost a sender days, since what's sent
 // is taken from the first lots of its batch, and so changes the order of the meals.
-fn Boat.limits_on(self, atoll: Atoll, sender: Int, load: [Transfer]) -> List<Transfer> {
+fn Boat.limits_on(self, atoll: Atoll, sender: Position, load: [Transfer]) -> List<Transfer> {
   own = load.filter(line => line.from == atoll.islets[sender].name)
   if own.is_empty() or @can_send(atoll, sender, own) { return [] }
 
   // The sender lasts with the lines so far, so it can always send none of the next.
   var sent = List<Transfer>(), limits = List<Transfer>()
-  for at, line in own {
+  for last, line in own {
     sent.push(line)
     if @can_send(atoll, sender, sent) { continue }
     most = halving.just_fitting(line.goods.amount, amount => {
-      sent[at].goods.amount = amount
+      sent[last].goods.amount = amount
       @can_send(atoll, sender, sent)
     })
 
-    sent[at].goods.amount = most
-    limits.push(sent[at])
+    sent[last].goods.amount = most
+    limits.push(sent[last])
   }
 
   limits
@@ -82,7 +84,7 @@ fn lower_offer(edit offered: [Transfer], limit: Transfer) {
 }
 
 // Returns lines that give the islet at least these days and leave each sender lasting, or none.
-fn Boat.load_for(self, atoll: Atoll, receiver: Int, least_days: Day) -> List<Transfer> {
+fn Boat.load_for(self, atoll: Atoll, receiver: Position, least_days: Day) -> List<Transfer> {
   claim all_arrive_on(@day, result)
 
   islet = atoll.islets[receiver]
@@ -101,41 +103,41 @@ fn Boat.load_for(self, atoll: Atoll, receiver: Int, least_days: Day) -> List<Tra
   }
 }
 
-fn Boat.by_first_shortage(self, atoll: Atoll) -> List<Int> {
-  claim every islet: Int { result.has(islet) == (0 <= islet < atoll.islets.size) }
+fn Boat.by_first_shortage(self, atoll: Atoll) -> List<Position> {
+  claim every at: Position { result.has(at) == (0 <= at < atoll.islets.size) }
 
-  List.filled_by(atoll.islets.size, islet => islet).sorted_by(islet => @days_of(atoll, islet))
+  List.filled_by(atoll.islets.size, at => at).sorted_by(at => @days_of(atoll, at))
 }
 
 // Returns what an islet is sent when its turn comes.
-fn Boat.help_for(self, atoll: Atoll, islet: Int, must_last: Bool) -> List<Transfer> {
+fn Boat.help_for(self, atoll: Atoll, receiver: Position, must_last: Bool) -> List<Transfer> {
   claim all_arrive_on(@day, result)
 
-  (days, ship) = (@days_of(atoll, islet), atoll.days_to_ship)
+  (days, ship) = (@days_of(atoll, receiver), atoll.days_to_ship)
   if days == ship { return [] }
-  @load_for(atoll, islet, if must_last { ship } else { days + 1 })
+  @load_for(atoll, receiver, if must_last { ship } else { days + 1 })
 }
 
 spec fn Boat.has_nothing_to_send(self, atoll: Atoll) -> Bool {
-  every islet in 0..atoll.islets.size {
-    @help_for(atoll, islet, must_last: true).is_empty()
-      and @help_for(atoll, islet, must_last: false).is_empty()
+  every receiver in 0..atoll.islets.size {
+    @help_for(atoll, receiver, must_last: true).is_empty()
+      and @help_for(atoll, receiver, must_last: false).is_empty()
   }
 }
 
 // Gives each islet its turn, and returns the lines that this adds to the plan.
-fn Boat.serve(self, edit planned: Atoll, order: [Int], must_last: Bool) -> List<Transfer> {
+fn Boat.serve(self, edit planned: Atoll, order: [Position], must_last: Bool) -> List<Transfer> {
   proved require @day <= planned.days_to_ship
   claim planned.plan == old planned.plan + result and all_arrive_on(@day, result)
   claim planned.days_to_ship == old planned.days_to_ship
     and planned.islets.size == old planned.islets.size
   claim result.is_empty()
-    == every islet in order { @help_for(old planned, islet, must_last).is_empty() }
+    == every receiver in order { @help_for(old planned, receiver, must_last).is_empty() }
   claim if result.is_empty() { identical(planned, old planned) }
 
   var lines = List<Transfer>()
-  for islet in order {
-    load = @help_for(planned, islet, must_last)
+  for receiver in order {
+    load = @help_for(planned, receiver, must_last)
     if load.is_empty() { continue }
     planned = planned.with_transfers(load)
     lines += load
@@ -169,11 +171,8 @@ fn Boat.share_out(self, atoll: Atoll) -> Suggestions {
   }
 
   still_short = order
-    .map(islet => StillShort {
-      name: atoll.islets[islet].name,
-      first_shortage: @days_of(planned, islet),
-    })
-    .filter(islet => islet.first_shortage < ship)
+    .map(at => StillShort { name: atoll.islets[at].name, first_shortage: @days_of(planned, at) })
+    .filter(short => short.first_shortage < ship)
   suggested = Suggestions { day: @day, lines, still_short, planned }
 
   @check(atoll, suggested)
@@ -192,9 +191,9 @@ pub fn asking_again_adds_nothing(atoll: Atoll, day: Day, needs: List<Needs>) -> 
 
 // No islet loses a day before the ship, and each that's sent something gains one.
 spec fn Boat.only_helps(self, atoll: Atoll, suggested: Suggestions) -> Bool {
-  every islet in 0..atoll.islets.size {
-    gain = @days_of(suggested.planned, islet) - @days_of(atoll, islet)
-    gain >= 0 and every line in suggested.lines { line.to != atoll.islets[islet].name or gain >= 1 }
+  every at in 0..atoll.islets.size {
+    gain = @days_of(suggested.planned, at) - @days_of(atoll, at)
+    gain >= 0 and every line in suggested.lines { line.to != atoll.islets[at].name or gain >= 1 }
   }
 }
 
@@ -202,10 +201,10 @@ spec fn Boat.only_helps(self, atoll: Atoll, suggested: Suggestions) -> Bool {
 fn Boat.check(self, atoll: Atoll, suggested: Suggestions) {
   claim @only_helps(atoll, suggested)
 
-  for islet in 0..atoll.islets.size {
-    (before, after) = (@days_of(atoll, islet), @days_of(suggested.planned, islet))
+  for at in 0..atoll.islets.size {
+    (before, after) = (@days_of(atoll, at), @days_of(suggested.planned, at))
     if after < before { panic("no suggestion costs an islet a day") }
-    if after == before and suggested.lines.any(line => line.to == atoll.islets[islet].name) {
+    if after == before and suggested.lines.any(line => line.to == atoll.islets[at].name) {
       panic("an islet that's sent something gains a day")
     }
   }

@@ -1,5 +1,6 @@
-// Compares the suggestions for a boat with a slow model, which follows the ticket word for word and
-// tries every amount. It shares only the estimate and the planning of transfers with the program.
+// Compares the suggestions for a boat with a slow model, which follows the rules in README.md and
+// NOTES.md, and tries every amount. It shares only the estimate and the planning of transfers with
+// the program.
 import ./boat
 import ./counts { Count, Few }
 import ./day_model
@@ -11,7 +12,8 @@ import ./transfers { Transfer }
 
 type Model { atoll: Atoll, needs: List<Needs>, day: Int, lines: List<Transfer> = [] }
 
-// The ticket allows more than one answer. boat.tests has the rules that hold even then.
+// Several amounts fit, or a sender has to hold food back, so the rules may allow more than one
+// answer. boat.tests has those that hold even then.
 type LeftOpen {}
 
 fn Model.stock(self, at: Int, more: [Transfer]) -> List<Goods> {
@@ -41,11 +43,28 @@ fn Model.spare(self, at: Int, to: Str) -> List<Transfer> {
   lines
 }
 
-fn kind(line: Transfer) -> Int { [Item.water, Item.fuel].find(line.goods.batch.item) else 2 }
+type Kind = water | fuel | ready_food | food_to_cook
 
-fn needs_cooking(line: Transfer) -> Bool {
-  line.goods.batch.item is :food(food) and food.cooking_water + food.cooking_fuel > 0
+const six_offers: List<List<Kind>> = [
+  [:water],
+  [:water, :fuel],
+  [:water, :ready_food, :food_to_cook],
+  [:water, :fuel, :ready_food, :food_to_cook],
+  [:water, :ready_food],
+  [:water, :fuel, :ready_food],
+]
+
+fn kind(line: Transfer) -> Kind {
+  match line.goods.batch.item {
+    :water => :water
+    :fuel => :fuel
+    :food(food) if food.cooking_water + food.cooking_fuel > 0 => :food_to_cook
+    :food(_) => :ready_food
+  }
 }
+
+// Lines go water, fuel, and then food of either kind.
+fn rank(line: Transfer) -> Int { [Item.water, Item.fuel].find(line.goods.batch.item) else 2 }
 
 fn Model.least_amount(self, at: Int, take lines: List<Transfer>, line: Int, days: Int) -> Size {
   keeps = List.filled_by(lines[line].goods.amount / 1000 + 1, whole => {
@@ -71,10 +90,8 @@ fn Model.cut(self, at: Int, offer: [Transfer], days: Int) -> List<Transfer> {
 fn Model.serve(edit self, at: Int, round: Int) {
   spare = [0, 1, 2]
     .flat_map(sender => @spare(sender, @atoll.islets[at].name))
-    .sorted_by(line => (kind(line), line.goods.batch.use_by else 1000))
-  kinds: List<List<Int>> = [[0], [0, 1], [0, 2], [0, 1, 2]]
-  four = kinds.map(offered => spare.filter(line => offered.has(kind(line))))
-  offers = four + four[2..].map(offer => offer.filter(line => not needs_cooking(line)))
+    .sorted_by(line => (rank(line), line.goods.batch.use_by else 1000))
+  offers = six_offers.map(kinds => spare.filter(line => kinds.has(kind(line))))
   best = offers.sorted_by(offer => -@days(at, offer))[0]
   days = @days(at, best)
   if days <= @days(at, []) or (round == 1 and days < @atoll.days_to_ship) { return }
