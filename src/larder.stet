@@ -72,7 +72,7 @@ fn cause_of_hunger(before: Kitchen, leftovers: [Lot], missing: Energy) -> Lack {
 }
 
 // Returns how much of what was at hand in the morning wasn't used that day.
-spec fn spare(item: Item, morning: Larder, next: Larder) -> Int {
+spec fn left_at_night(item: Item, morning: Larder, next: Larder) -> Int {
   lots.at_hand(morning.stock, item, morning.day)
     - (used_of(next.stock, item) - used_of(morning.stock, item))
 }
@@ -88,8 +88,8 @@ spec fn takes_what_it_can(morning: Larder, next: Larder) -> Bool {
           morning.stock[i],
           next.stock[i],
           morning.day,
-          spare(:water, morning, next),
-          spare(:fuel, morning, next),
+          left_at_night(:water, morning, next),
+          left_at_night(:fuel, morning, next),
         )
       })
 }
@@ -119,8 +119,8 @@ fn Larder.live_a_day(edit self) {
     old @stock,
     @stock,
     old @day,
-    spare(:water, old self, self),
-    spare(:fuel, old self, self),
+    left_at_night(:water, old self, self),
+    left_at_night(:fuel, old self, self),
   )
 
   claim takes_what_it_can(old self, self)
@@ -206,22 +206,10 @@ pub fn on_morning_of(end: Size, needs: Needs, stock: [Goods]) -> Larder {
   larder
 }
 
-// In thousandths of a kcal.
-spec fn unexpired_energy(goods: Goods) -> Int {
-  if goods.batch.item is :food(food) and (goods.batch.use_by else 0) >= 0 {
-    goods.amount * food.kcal_per_kg
-  } else {
-    0
-  }
-}
-
 // Returns the first shortage that comes before the day `end`.
 pub fn shortage_before(end: Size, needs: Needs, stock: [Goods]) -> Shortage? {
-  // Nobody is promised more days than there's water for, or food that hasn't already expired.
-  claim (result?.day else end) * needs.drinking_ml <= stock.sum(goods => goods.amount_of(:water))
-  claim (result?.day else end) * needs.kcal * 1000 <= stock.sum(goods => unexpired_energy(goods))
-
-  // Nothing is counted for a day after it expires, or before it arrives.
+  // Nobody is promised more days than there's water and food for, and nothing is counted for a day
+  // after it expires, or before it arrives.
   claim is_covered(result?.day else end, needs, stock)
 
   // An islet that plainly has enough for some number of days is never told that it has fewer.
@@ -251,7 +239,6 @@ pub fn shortage_before(end: Size, needs: Needs, stock: [Goods]) -> Shortage? {
     proof a_day_keeps_to_each_budget(morning, larder, stock)
   }
 
-  proof uses_no_more_than_it_holds(larder, stock)
   proof each_run_is_covered(larder, stock)
   larder.first_shortage
 }

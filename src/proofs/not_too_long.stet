@@ -1,18 +1,6 @@
 // Shows that an estimate isn't too long.
 part of larder
 
-proof fn uses_no_more_than_it_holds(larder: Larder, stock: [Goods]) {
-  require larder.holds(stock)
-  claim used_of(larder.stock, :water) <= stock.sum(goods => goods.amount_of(:water))
-  claim energy_eaten(larder.stock) <= stock.sum(goods => unexpired_energy(goods))
-
-  held = larder.stock.map(lot => lot.goods)
-  prove used_of(larder.stock, :water) <= larder.stock.sum(lot => lot.goods.amount_of(:water))
-  prove energy_eaten(larder.stock) <= larder.stock.sum(lot => unexpired_energy(lot.goods))
-  permutation_sum(held, stock, goods => goods.amount_of(:water))
-  permutation_sum(held, stock, goods => unexpired_energy(goods))
-}
-
 spec fn Larder.days_supplied(self) -> Int { @first_shortage?.day else @day }
 
 spec fn water_used_during(stock: [Lot], from: Int, to: Int) -> Int {

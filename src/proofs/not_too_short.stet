@@ -50,8 +50,8 @@ spec fn is_next_day(morning: Larder, next: Larder) -> Bool {
       morning.stock,
       next.stock,
       morning.day,
-      spare(:water, morning, next),
-      spare(:fuel, morning, next),
+      left_at_night(:water, morning, next),
+      left_at_night(:fuel, morning, next),
     )
     and takes_what_it_can(morning, next)
     and wastes_nothing(morning, next)
@@ -63,8 +63,8 @@ spec fn is_next_day(morning: Larder, next: Larder) -> Bool {
 spec fn could_cook_more(morning: Larder, next: Larder) -> Bool {
   every lot in morning.stock {
     if lot.goods.batch.item is :food(food) {
-      food.cooking_water <= spare(:water, morning, next) * 1000
-        and food.cooking_fuel <= spare(:fuel, morning, next) * 1000
+      food.cooking_water <= left_at_night(:water, morning, next) * 1000
+        and food.cooking_fuel <= left_at_night(:fuel, morning, next) * 1000
     }
   }
 }
