@@ -1,7 +1,8 @@
 // A slow model of an islet's days, which eats one gram at a time and shares no code with the
 // program.
+import ./cause { Lack }
 import ./fixtures
-import ./larder { Lack, Shortage }
+import ./larder { Shortage }
 import ./supplies { Goods, Item, Needs }
 
 fn is_at_hand(goods: Goods, day: Int) -> Bool {

@@ -2,17 +2,10 @@
 part proofs/not_too_long, proofs/not_too_short
 
 import ./bounds { Budget, dependable_energy, is_covered, ration }
-import ./cooking { Energy }
-import ./kitchen { Kitchen }
+import ./cause { Lack }
+import ./cooking
 import ./lots { Lot, energy_eaten, fuel_to_cook, used_of, used_only_in_date, water_to_cook }
 import ./supplies { Amount, Day, Goods, Item, Needs, energy_during, total_during }
-
-pub table Lack   | text: Str {
-  drinking_water | "drinking water"
-  food           | "food"
-  cooking_water  | "cooking water"
-  cooking_fuel   | "cooking fuel"
-}
 
 // The first day that isn't fully supplied. Days count from 0, so it's also the days of supply.
 pub data Shortage { day: Day, lack: Lack }
@@ -56,21 +49,6 @@ pub fn Larder.new(needs: Needs, stock: [Goods]) -> Larder {
   Larder { needs, stock: sorted }
 }
 
-// Says why people are still hungry, after they've eaten all they could.
-fn cause_of_hunger(before: Kitchen, leftovers: [Lot], missing: Energy) -> Lack {
-  claim result is not :drinking_water
-  claim (result is :food) == (lots.energy_at_hand(leftovers, before.day) < missing)
-
-  uncooked = leftovers.sum(lot => if lot.goods.batch.item is :food(food) {
-    lot.usable(before.day) * food.kcal_per_kg
-  } else {
-    0
-  })
-
-  if uncooked < missing { return :food }
-  if before.lacks_water() { :cooking_water } else { :cooking_fuel }
-}
-
 // Returns how much of what was at hand in the morning wasn't used that day.
 spec fn left_at_night(item: Item, morning: Larder, next: Larder) -> Int {
   lots.at_hand(morning.stock, item, morning.day)
@@ -103,6 +81,18 @@ spec fn wastes_nothing(morning: Larder, next: Larder) -> Bool {
   energy_eaten(after) - energy_eaten(before) <= morning.needs.kcal * 1000 + cooking.richest_gram
     and cooking.is_only_rounded_up(water, water_to_cook(after) - water_to_cook(before), before.size)
     and cooking.is_only_rounded_up(fuel, fuel_to_cook(after) - fuel_to_cook(before), before.size)
+}
+
+// New lots, made of what's left of the old ones, have just as much at hand.
+proof fn same_is_at_hand(stock: [Lot], remade: [Lot], day: Day) {
+  require remade.size == stock.size and every i in 0..stock.size {
+    remade[i].left == stock[i].left
+      and remade[i].goods.batch == stock[i].goods.batch
+      and remade[i].goods.arrives == stock[i].goods.arrives
+  }
+
+  claim lots.at_hand(remade, :water, day) == lots.at_hand(stock, :water, day)
+  claim lots.energy_at_hand(remade, day) == lots.energy_at_hand(stock, day)
 }
 
 // People drink, and then cook with the water that remains. On a short day they use what there is.
@@ -147,10 +137,10 @@ fn Larder.live_a_day(edit self) {
     }
   }
 
+  at_dawn = @stock.map(lot => lot.left)  // Copying whole lots each day would be slow.
   drunk = lots.draw(edit @stock, :water, @needs.drinking_ml, @day)
   water = lots.usable(@stock, :water, @day)
   fuel = lots.usable(@stock, :fuel, @day)
-  before_meal = @stock.map(lot => lot.left)  // Copying whole lots each day would be slow.
   meal = cooking.eat(edit @stock, @day, @needs.kcal * 1000, water, fuel)
   @drinking_water += drunk
   @cooking_water += lots.draw(edit @stock, :water, meal.water, @day)
@@ -158,15 +148,10 @@ fn Larder.live_a_day(edit self) {
   prove meal.missing
     == max(@needs.kcal * 1000 - (energy_eaten(@stock) - energy_eaten(old @stock)), 0)
 
-  if @first_shortage is none {
-    if drunk < @needs.drinking_ml {
-      @first_shortage = Shortage { day: @day, lack: :drinking_water }
-    } else if meal.missing > 0 {
-      stock = List.filled_by(@stock.size, i => Goods { ..@stock[i].goods, amount: before_meal[i] })
-      before = Kitchen { stock, day: @day, need: @needs.kcal * 1000, water, fuel }
-      lack = cause_of_hunger(before, @stock, meal.missing)
-      @first_shortage = Shortage { day: @day, lack }
-    }
+  if @first_shortage is none and (drunk < @needs.drinking_ml or meal.missing > 0) {
+    morning = List.filled_by(@stock.size, i => Lot(Goods { ..@stock[i].goods, amount: at_dawn[i] }))
+    proof same_is_at_hand(old @stock, morning, @day)
+    @first_shortage = Shortage { day: @day, lack: cause.of_shortage(morning, @needs, @day) }
   }
 
   @day += 1

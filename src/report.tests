@@ -1,8 +1,8 @@
 // Compares what's printed for a drawn file with answers that the slow model works out from it.
+import ./cause { Lack }
 import ./counts { Count, Line, IsletName, Stocked, date_on }
 import ./day_model
 import ./fixtures
-import ./larder { Lack }
 import ./request_model
 import ./supplies { Food, Needs }
 

@@ -4,7 +4,7 @@ import ./fixtures
 import ./larder
 import ./request
 import ./request_model { delivered }
-import ./supplies { Item, Needs }
+import ./supplies { Goods, Item }
 
 // Drawn stock is seldom short of water and fuel at once, so these are all the small kitchens.
 fn small_kitchens() -> List<List<Goods>> {
