@@ -1,56 +1,126 @@
 # Atoll Days of Supply
 
-Tells an atoll's coordinator whether each islet's supplies will last until the next ship. It shows
-the old estimate, stock divided by use, beside one that eats food in expiry order and counts the
-water and fuel to cook it. The daily needs and the old estimate come from the older Python module,
+This command tells an atoll's coordinator whether each islet's water, fuel and food will last until the
+next ship, and what to request if they won't. It can also suggest what a boat should carry between the
+islets.
+
+It gives two estimates. The old one divides stock by daily use. The new one follows the islet from day
+to day: people eat the food that expires first, cooking takes water and fuel, and what isn't used in
+time spoils. The daily needs and the old estimate come from the older Python module,
 [legacy/atoll_supply.py](legacy/atoll_supply.py).
 
-## Running it
-Building needs Python 3.11 and a C compiler. Keep the folder main.foreign beside the program.
+The main rules of the new estimate and the accounts are [proved](#whats-proved). That a request is enough
+is [checked on every run](#whats-checked-on-every-run). Reading the file, printing and the Python module
+are [only tested](#whats-only-tested).
+
+## A first report
+Write down what's on each islet one morning. That's a *count*, and it goes in a JSON file such as
+[examples/one_islet.json](examples/one_islet.json):
+
+    {
+      "date": "2027-01-08",
+      "next_ship": "2027-02-07",
+      "foods": [
+        {"name": "rice", "kcal_per_kg": 3600, "water_per_kg": 2, "fuel_per_kg": 0.1},
+        {"name": "breadfruit", "kcal_per_kg": 1000, "water_per_kg": 0.5, "fuel_per_kg": 0.05}
+      ],
+      "request_food": "rice",
+      "islets": [
+        {
+          "name": "Motu Iti", "adults": 12, "children": 6, "under_fives": 3,
+          "stock": [
+            {"item": "water", "amount": 2600},
+            {"item": "fuel", "amount": 40},
+            {"item": "breadfruit", "amount": 900, "use_by": "2027-01-12"},
+            {"item": "rice", "amount": 150, "use_by": "2027-09-30"}
+          ]
+        }
+      ]
+    }
+
+Each line of `stock` is a *lot*: an amount of one item, with one use-by date or none. Food is in
+kilograms, and water and fuel are in litres.
+
+Build the program, which needs Stet, Python 3.11 and a C compiler, and give it the file:
 
     stet build
-    tmp/main examples/atoll.json
+    tmp/main examples/one_islet.json
+
+It prints this report:
 
     Stock counted on 2027-01-08. Next ship on 2027-02-07, in 30 days.
     Old days are stock divided by use. New days allow for spoilage, cooking and transfers.
 
-    Islet      Old days  New days  First shortage              Lasts until the ship?
-    Motu Iti         34        17  2027-01-25, food            NO, 13 days early
-    Fenua Loa        34        24  2027-02-01, drinking water  NO, 6 days early
-    Fale             43        43  2027-02-20, drinking water  yes
+    Islet     Old days  New days  First shortage    Lasts until the ship?
+    Motu Iti        34        17  2027-01-25, food  NO, 13 days early
 
-    Islet      Needed from  Quantity to request
-    Motu Iti   2027-01-25   142 kg of rice
-    Fenua Loa  2027-02-01   729 L of water, 12 L of fuel
+    Islet     Needed from  Quantity to request
+    Motu Iti  2027-01-25   142 kg of rice
     Each request must arrive all together, by the morning of its date, and keep until the ship.
     Extra goods or mixed use-by dates can leave an islet short. Enter them as transfers to check.
 
-Each islet's account of stock used, spoiled and left over follows, as in
-[examples/atoll.txt](examples/atoll.txt). A request is in whole litres and kilograms. It's enough if
-just its amounts arrive together, on any morning from the day of the count to the one that it's needed
-from, with one use-by date on its food, and keep until the ship. It can be handed out as soon as it
-comes, and its food can be eaten ahead of, between or after the islet's lots of that date. It needn't
-be the least that lasts.
+    Motu Iti needs 42,000 kcal and 51.9 L to drink each day. Until the ship, with no request:
+    Item             Opening  Sent  Received    Used  Spoiled  Left over
+    water (L)          2,600     0         0   1,962        0        638
+    fuel (L)              40     0         0  25.504        0     14.496
+    breadfruit (kg)      900     0         0     210      690          0
+    rice (kg)            150     0         0     150        0          0
+    Of the water used, 1,557 L is for drinking and 405 L for cooking.
 
-Nothing is promised for any other delivery, so enter it as transfers to check. Extra fuel, for
-instance, can let people cook with their drinking water. And a count can't tell how a delivery will
-be split among dates. Mixed dates may fall short, for instance by rounding, or where the islet's water
-expires before the ship. Rounding can also cost a day if food of one date is entered as several lots.
+By division, Motu Iti has 34 days of supply. But 690 kg of its breadfruit will spoil, so it really has
+17, and should request 142 kg of rice. The last table is its *account*, which shows what becomes of
+each item by the day of the ship.
 
-A gap of a few grams is a shortage. Each portion is rounded up to a gram, and its water and fuel to a
-millilitre, so rounding can cost a day.
+A gap of a few grams counts as a shortage. Each portion is rounded up to a gram, and its water and fuel
+to a millilitre, so rounding can cost a day.
 
-The exit code is 0 for any report, 1 for a mistake in the file, 2 if it can't be read or the command
-line is refused, as it is for a boat's date that's out of range, and 3 if output was lost.
+If you move the program, keep the folder tmp/main.foreign beside it. Its exit code is 0 for any report,
+1 for a mistake in the file, 2 if the file can't be read or the command line is refused, and 3 if output
+was lost.
+
+## Writing your own count
+[examples/atoll.json](examples/atoll.json) is a good file to start from, and
+[examples/atoll.txt](examples/atoll.txt) is its report. It has three islets and a *transfer*, which is a
+plan to send goods from one islet to another. Amounts may have up to three decimal places.
+
+| Field | What it holds |
+|-|-|
+| `date`, `next_ship` | These are the morning of the count, and the day that the ship is due. |
+| `foods` | Each food has a `name`, its `kcal_per_kg`, and the `water_per_kg` and `fuel_per_kg` to cook it. |
+| `sack_kg` | A food may also have the kilograms in its sack, as a whole number from 1 to 1,000. That only has an effect on the `request_food`, but a wrong one is refused on any food. |
+| `request_food` | This is the food to ask for when food is short. Choose one that keeps, such as rice. Only lots have dates, and foods have no shelf life, so all that's needed until the ship is asked for at once. |
+| `islets` | Each islet has a `name`, its numbers of `adults`, `children` (5 to 14) and `under_fives`, and its `stock`. |
+| `stock` | Each lot has an `item` (`water`, `fuel` or a food), an `amount` and a `use_by`, the last day that it's good. Water and fuel may leave that out. |
+| `transfers` | These are optional. Each has `from`, `to` and the date it `arrives`, with an `item`, `amount` and `use_by` from the sender's stock. It may arrive on the day of the ship or on its use-by date, but it's refused if it's later than either. |
+
+[NOTES.md](NOTES.md) has the finer rules.
+
+## What a request promises
+A request is in whole litres and kilograms. It needn't be the least that lasts. It's enough if:
+- just its amounts arrive, all together, on any morning from the day of the count to its "Needed from"
+  date,
+- its food comes as one lot, and
+- all of it keeps until the ship.
+
+It can be handed out as soon as it comes. A count can't tell what date the requested food will have,
+and so whether it will be eaten ahead of, between or after the islet's own lots. That's its *place*,
+and it changes how much water and fuel go into cooking. A request is enough for every place, even among
+lots that share a date.
+
+Nothing is promised for any other delivery, so enter it as transfers to check.
+- Extra goods can do harm. More fuel, for instance, can let people cook with their drinking water.
+- Food with mixed dates may fall short, for instance by rounding, or where the islet's water expires
+  before the ship.
+- Even food of one date may cost a day by rounding, if it's entered as several lots.
 
 ## Requesting whole sacks
 If the `request_food` has a `sack_kg`, each request's food is rounded up to whole sacks. With
-`"sack_kg": 25` on the example's rice:
+`"sack_kg": 25` on the example's rice, the request becomes:
 
-    Motu Iti   2027-01-25   150 kg of rice (6 sacks)
+    Motu Iti  2027-01-25   150 kg of rice (6 sacks)
 
 No water or fuel is added for the part of a sack that will only be left over. But the rest of a sack
-may be cooked in place of the islet's own food. If that would leave the islet short, the request has
+may be cooked instead of the islet's own food. If that would leave the islet short, the request has
 more water or fuel than it would without sacks. It never has less, even where a sack makes some of
 them needless.
 
@@ -58,9 +128,11 @@ The requests under `--boat` are in sacks too. Stock, transfers and the boat's su
 
 ## Suggesting what a boat should carry
 `--boat DATE` suggests transfers that all arrive on that morning. DATE may be any day from the
-count's to the ship's.
+count's to the ship's, and any other is refused with exit code 2.
 
     tmp/main --boat 2027-01-15 examples/atoll.json
+
+The report then begins with the suggestions:
 
     Suggested transfers, to arrive on the morning of 2027-01-15:
     From  To         Quantity        Use by
@@ -102,6 +174,8 @@ litres, with up to three decimal places.
 [NOTES.md](NOTES.md) has the finer rules.
 
 ## Daily needs
+Both estimates allow each person this much a day.
+
 | Person | Food | Drinking water |
 |-|-|-|
 | Adult, 15 and over | 2,300 kcal | 3 L |
@@ -140,9 +214,10 @@ islet that's still short is tried again in each round.
 | 40 such islets | over 5 minutes |
 
 ## What's proved
-The proofs cover working out each islet's figures. Reading the file and the command line, the needs
-that Python gives, and sorting and printing the report are only tested. The proofs don't show that
-the program never panics, or that it finishes.
+A rule that's proved holds for every count, and not just for those that the tests try. The proofs cover
+working out each islet's figures. Reading the file and the command line, the needs that Python gives,
+and sorting and printing the report are only tested. The proofs don't show that the program never
+panics, which is to stop with an internal error, or that it finishes.
 
 **The accounts**
 - In every row, opening stock, less what's sent, plus what's received, equals what's used, spoiled
@@ -193,6 +268,8 @@ the program never panics, or that it finishes.
   nothing. That entering the printed lines in the file comes to the same is only tested.
 
 ## What's checked on every run
+The program tests these rules on its own answer each time, and stops sooner than print one that breaks
+them. It isn't proved that it never has to.
 - Taken together, the suggestions cost no islet a day before the ship, and each islet that's sent
   something gains at least one. Each estimate is made with and without them. And no islet sends more
   than was counted on it. Otherwise the program would panic and print nothing.
@@ -204,23 +281,34 @@ the program never panics, or that it finishes.
 - Python gives an islet where anyone lives some need of food and water.
 
 ## What's only tested
-- Reading the file, which files and requests are refused, and printing. For drawn files with
+The tests use worked examples and *drawn* counts, which are made up at random. Many compare the program
+with a slow model, which is a separate and plainer version of the same rules.
+- Reading the file, refusing files and requests, and printing are only tested. For drawn files with
   transfers, the printed estimates, date, cause, verdict, request and account rows are compared with
-  a slow model's.
-- The choice between cooking water and cooking fuel as the cause, and the order in which water,
-  fuel, and foods with the same date are used. Both are compared with that model. The one that's
-  named is also in the request, and fills the day if the other would.
-- A request's size, and the quick search that finds it. Both are compared with that model.
-- That a request without sacks isn't excessive. With a litre or a kilogram less of anything, there's
-  a delivery morning and a place for its food with which people go short or can't cook in expiry order.
-  With one kind of food, they go short.
-- How many sacks are requested, and their water and fuel. They're compared with that model, and a
+  the model's.
+- The choice between cooking water and cooking fuel as the cause is compared with the model, and so is
+  the order in which water, fuel, and foods with the same date are used. Tests also check that the one
+  that's named is in the request, and fills the day if the other would.
+- A request's size, and the quick search that finds it, are compared with the model.
+- Tests check that a request without sacks isn't excessive. With a litre or a kilogram less of anything,
+  there's a delivery morning and a place for its food with which people go short or can't cook in expiry
+  order. With one kind of food, they go short.
+- The number of sacks, and their water and fuel, are compared with the model. Tests also check that a
   larger sack that only adds leftovers adds no water or fuel.
-- What's spare, who's served, what's sent and who's still short. They're compared with a slow model
+- What's spare for a boat, who's served, what's sent and who's still short are compared with a model
   that tries every amount, except where several amounts fit or a sender has to hold food back. Those
   have tests of their own.
-- That spare food which needs cooking never costs an islet the days that the other goods on offer
-  would give it.
-- That a file with the printed suggestions added is accepted, and gives the report that was under
-  them.
-- The Python module, and so the needs and the old estimate.
+- Tests check that spare food which needs cooking never costs an islet the days that the other goods on
+  offer would give it.
+- Tests check that a file with the printed suggestions added is accepted, and gives the report that was
+  under them.
+- The Python module is only tested, and so are the needs and the old estimate that it gives.
+
+## Changing the program
+Run `stet prove --thorough`, and then `stet test --thorough --scripts`. After `stet build`,
+slow/large.sh tries the largest count.
+
+Each module in src/ begins by saying what it's for. Start at main.stet: survey.stet reads the count,
+outlook.stet gathers each islet's figures from larder.stet and request.stet, boat.stet makes the
+suggestions, and report.stet prints it all. A module's tests are beside it. The slow models are
+day_model.tests, request_model.tests and boat_model.tests, and src/end_to_end/ tries whole reports.

@@ -3,6 +3,9 @@
 set -eu
 examples=$(dirname "$0")/../examples
 
+"$PROGRAM" "$examples/one_islet.json" > out
+diff "$examples/one_islet.txt" out
+
 "$PROGRAM" "$examples/atoll.json" > out
 diff "$examples/atoll.txt" out
 
